@@ -1,0 +1,14 @@
+# Notes
+
+## Open questions about the spec
+- **Is a level series "straight"?** A probe that's already at the right temperature draws a straight line too. A sloping line has no visible limit. A level one has none at first, and gets one once it has been level for so long that even the slowest curve couldn't move it by more than the tolerance.
+- **What is "within tolerance"?** The whole range, from its low end to its high end, is no wider than the tolerance. That's the stricter reading: the other allows the tolerance on each side.
+- **What is "close"?** Within the same tolerance of the final value.
+
+## Rules that must always hold
+1. I'm never told that a prediction is ready until the plausible fits have agreed within my tolerance for as many readings in a row as I asked for.
+2. A straight or accelerating series is reported as having no visible limit.
+3. Readings from before a restart never influence later predictions.
+4. When I disturb the process, the old answer is withdrawn and the prediction starts again.
+5. The range that I'm given holds the predicted value and what every plausible fit predicts, and it very rarely misses the true final value of a decay curve.
+6. A reading that's refused changes nothing.
