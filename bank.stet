@@ -1,0 +1,159 @@
+// A bank of running fits, one for each of many approach speeds.
+//
+// The true speed always falls between two of the bank's, and with precise readings even the nearer
+// one would be confidently wrong. But a fit changes smoothly with its speed, so the fits in between
+// are interpolated. A position names any of them: 0 is the slowest, and each step of 1 is the next
+// running fit.
+
+import ./fit { Fit, RunningFit }
+
+const fits_per_halving = 12
+
+// An interpolation uses this many running fits on each side, so the bank has spares at both ends.
+const reach = 5
+
+// Interpolation and rounding put a fit's error off by less than this share of the level error.
+const error_precision = 1e-10
+
+// The search for the best fit, or for the last one within a bound, narrows down this many times.
+const search_steps = 32
+
+// How many evenly spaced fits stand for all of those within a bound.
+const sample_count = 32
+
+// The first reading is the origin of the times and values that the bank takes and returns.
+pub type Bank { fits: List<RunningFit>, pub readonly reading_count: Int }
+
+// The fastest curve is over within a microsecond, the least time that two readings can be apart.
+pub fn Bank.new(slowest: Duration) -> Bank {
+  require slowest > 0s
+
+  halvings = F64(slowest.micros()).log2().to_int() else panic("a Duration's logarithm is small")
+  fits = List.filled_by((halvings + 5) * fits_per_halving + 2 * reach, index => {
+    RunningFit.new(time_constant_at(slowest.float_seconds(), F64(index - reach)))
+  })
+
+  Bank { fits, reading_count: 1 }
+}
+
+fn time_constant_at(slowest: F64, position: F64) -> F64 {
+  slowest * (-position / F64(fits_per_halving)).exp2()
+}
+
+pub fn Bank.add(edit self, seconds: F64, value: F64) {
+  for edit running in @fits { running.add(seconds, value) }
+  @reading_count += 1
+}
+
+// What the bank makes of its readings so far.
+pub type Solution {
+  fits: List<Fit>,
+  best_position: F64,
+  pub readonly best: Fit,
+  pub readonly level_error: F64,
+  pub readonly reading_count: Int,
+}
+
+// There's no solution until a reading has been added.
+pub fn Bank.solve(self) -> Solution {
+  fits = @fits.map(running => running.solve())
+  best_position = find_best(fits)
+  best = interpolate(fits, best_position)
+  level_error = @fits[0].level_error()
+  Solution { fits, best_position, best, level_error, reading_count: @reading_count }
+}
+
+pub fn Solution.slowest(self) -> Fit { @fits[reach] }
+
+// Two errors that differ by less than this can't be told apart.
+pub fn Solution.error_blur(self) -> F64 { @level_error * error_precision }
+
+// Returns the best fit, and others spread from the slowest to the fastest that's within the bound.
+pub fn Solution.fits_within(self, max_error: F64) -> List<Fit> {
+  var slow = @best_position, fast = @best_position
+  for position, fit in without_spares(@fits) {
+    if fit.error <= max_error {
+      slow = min(slow, F64(position))
+      fast = max(fast, F64(position))
+    }
+  }
+
+  slow = find_edge(@fits, slow, max(slow - 1.0, 0.0), max_error)
+  fast = find_edge(@fits, fast, min(fast + 1.0, last_position(@fits)), max_error)
+
+  var found: List<Fit> = [@best]
+  for index in 0..sample_count {
+    fit = interpolate(@fits, slow + (fast - slow) * F64(index) / F64(sample_count - 1))
+    if fit.error <= max_error { found.push(fit) }
+  }
+
+  found
+}
+
+fn without_spares(fits: [Fit]) -> [Fit] { fits[reach..fits.size - reach] }
+
+fn last_position(fits: [Fit]) -> F64 { F64(without_spares(fits).size - 1) }
+
+// Returns the position with the least error, by a golden-section search around the best running
+// fit.
+fn find_best(fits: [Fit]) -> F64 {
+  nearest = without_spares(fits).find_min_by(fit => fit.error) else panic("a bank has fits")
+  var low = max(F64(nearest - 1), 0.0), high = min(F64(nearest + 1), last_position(fits))
+  var best = F64(nearest), least_error = fits[nearest + reach].error
+  for _ in 0..search_steps {
+    probe = best + 0.382 * if high - best > best - low { high - best } else { low - best }
+    error = interpolate(fits, probe).error
+    if error < least_error {
+      if probe > best { low = best } else { high = best }
+      best = probe
+      least_error = error
+    } else {
+      if probe > best { high = probe } else { low = probe }
+    }
+  }
+
+  best
+}
+
+// Returns the position nearest to `beyond` whose fit is still within the bound, as `within`'s is.
+fn find_edge(fits: [Fit], within: F64, beyond: F64, max_error: F64) -> F64 {
+  var inside = within, outside = beyond
+  for _ in 0..search_steps {
+    middle = (inside + outside) / 2.0
+    if interpolate(fits, middle).error <= max_error { inside = middle } else { outside = middle }
+  }
+
+  inside
+}
+
+// Returns the fit at any position, from the polynomial through the running fits around it.
+fn interpolate(fits: [Fit], position: F64) -> Fit {
+  below = position.floor().to_int() else panic("a position is inside the bank")
+  offset = position - F64(below) + F64(reach - 1)
+
+  var start = 0.0, rise = 0.0, error = 0.0, roughness = 0.0, leverage = 0.0
+  for node in 0..2 * reach {
+    weight = lagrange_weight(node, offset)
+    fit = fits[below + 1 + node]
+    start += weight * fit.start
+    rise += weight * fit.rise
+    error += weight * fit.error
+    roughness += weight * fit.roughness
+    leverage += weight * fit.leverage
+  }
+
+  time_constant = time_constant_at(fits[reach].time_constant, position)
+  Fit { time_constant, start, rise, error, roughness, leverage }
+}
+
+fn lagrange_weight(node: Int, offset: F64) -> F64 {
+  var numerator = 1.0, denominator = 1.0
+  for other in 0..2 * reach {
+    if other != node {
+      numerator *= offset - F64(other)
+      denominator *= F64(node - other)
+    }
+  }
+
+  numerator / denominator
+}

@@ -1,0 +1,116 @@
+// Decides which of the bank's fits are plausible, and what they predict together.
+
+import ./bank { Solution }
+import ./fit { Fit }
+
+// A fit is plausible if it's within this many standard errors of the best. That's more than one
+// look would need, since the fits are looked at after every reading.
+const standard_errors = 4.0
+
+// A curve has a start, a rise and a speed, so it can pass through this many readings exactly.
+const curve_parameters = 3
+
+// However smooth the residuals are, they count as this many independent ones. Without a floor, a
+// trivial flaw in the curve's shape would hold back the answer long after the reading had settled.
+const least_freedom = 6.0
+
+// Where the readings are heading.
+pub data Estimate {
+  // The predicted final value.
+  value: F64,
+  // The lowest and the highest final value that a plausible curve has.
+  low: F64,
+  high: F64,
+  // How long after the latest reading the curve comes within the tolerance of its final value.
+  time_left: Duration,
+}
+
+pub fn Estimate.width(self) -> F64 { @high - @low }
+
+// A plausible fit, and how far its final value could move before it stopped being plausible.
+type Candidate { fit: Fit, value: F64, low: F64, high: F64, weight: F64 }
+
+pub type Consensus {
+  candidates: List<Candidate>,
+  // Whether the slowest curve is plausible. It stands for a straight line, and it's also the one
+  // that comes nearest to an accelerating series.
+  may_be_straight: Bool,
+  is_sloping: Bool,
+}
+
+// `origin` is the value of the bank's first reading. Returns none if there are too few readings to
+// tell one fit from another.
+pub fn Consensus.of(solution: Solution, origin: F64, resolution: F64) -> Consensus? {
+  if solution.reading_count <= curve_parameters { return none }
+
+  best = solution.best
+  max_error = error_bound(solution, best, independent_residuals(solution), resolution)
+  candidates = solution.fits_within(max_error).map(fit => {
+    value = origin + fit.final_value()
+    margin = ((max_error - fit.error) * fit.leverage).sqrt()
+    weight = likelihood(fit.error - best.error, max_error - best.error)
+    Candidate { fit, value, low: value - margin, high: value + margin, weight }
+  })
+
+  slowest = solution.slowest()
+  max_level_error = error_bound(solution, slowest, freedom(solution), resolution)
+  Consensus {
+    candidates,
+    may_be_straight: slowest.error <= max_error,
+    is_sloping: solution.level_error > max_level_error,
+  }
+}
+
+fn freedom(solution: Solution) -> F64 { F64(solution.reading_count - curve_parameters) }
+
+// Residuals that drift together, from a filtered sensor or a curve of the wrong shape, say less
+// than their number suggests. This discounts them by the Durbin-Watson statistic, which is 2 for
+// independent noise and falls toward 0 as they get smoother.
+fn independent_residuals(solution: Solution) -> F64 {
+  all = freedom(solution)
+  if solution.best.error <= solution.error_blur() { return all }
+
+  durbin_watson = min(solution.best.roughness / solution.best.error, 2.0)
+  max(all * durbin_watson / (4.0 - durbin_watson), min(all, least_freedom))
+}
+
+// Returns the largest error that isn't clearly worse than this fit's.
+fn error_bound(solution: Solution, fit: Fit, residual_count: F64, resolution: F64) -> F64 {
+  // The noise is only known from the residuals, so this approximates Student's t distribution.
+  factor = (standard_errors * standard_errors / (residual_count - 0.5)).exp()
+  by_noise = max(fit.error, solution.error_blur()) * factor
+
+  // Rounding needn't average out: every reading can be off by half a step.
+  by_rounding = F64(solution.reading_count) * resolution * resolution / 4.0
+  max(by_noise, by_rounding) + solution.error_blur()
+}
+
+// A fit's weight falls along a bell curve, from 1 for the best to almost 0 for the least plausible.
+fn likelihood(excess_error: F64, max_excess: F64) -> F64 {
+  if excess_error <= 0.0 { return 1.0 }
+  (-0.5 * standard_errors * standard_errors * excess_error / max_excess).exp()
+}
+
+// Returns the prediction as of `seconds` after the first reading, or none if no limit is visible.
+pub fn Consensus.estimate(self, seconds: F64, tolerance: F64) -> Estimate? {
+  if @may_be_straight and @is_sloping { return none }
+
+  low = @candidates.map(candidate => candidate.low).min() else panic("the best fit is plausible")
+  high = @candidates.map(candidate => candidate.high).max() else panic("the best fit is plausible")
+
+  // A level series could be the start of a slow one, until it's been level for long enough.
+  if @may_be_straight and high - low > tolerance { return none }
+
+  // Only rounding could take a mean outside the range.
+  value = (low + @weighted_mean(candidate => candidate.value - low)).clamp(low, high)
+  seconds_left = @weighted_mean(candidate => candidate.fit.seconds_left(seconds, tolerance))
+
+  // A time that's too long for a Duration becomes the longest one, which is as good as forever.
+  time_left = 1us * (seconds_left * 1e6).round().to_int_clamped()
+  Estimate { value, low, high, time_left }
+}
+
+fn Consensus.weighted_mean(self, quantity: fn(Candidate) -> F64) -> F64 {
+  total_weight = @candidates.sum(candidate => candidate.weight)
+  @candidates.sum(candidate => candidate.weight * quantity(candidate)) / total_weight
+}
