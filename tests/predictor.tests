@@ -1,0 +1,75 @@
+import random
+import settling { Predictor, Settings }
+import ./series { decay, feed, measured, predictions_for, thermometer, warming }
+
+test "the answer is ready long before the reading gets there" {
+  (from, to) = each((20.0, 37.0), (90.0, -5.0), (1e9, 1e9 + 10.0))
+  values = measured(List.filled_by(70, second => decay(from, to, 30.0, second)), each(0..3))
+  predictions = predictions_for(values)
+  expect predictions[0] is :no_visible_limit and predictions[25] is :tentative(_)
+
+  :ready(estimate) = predictions[69] else panic("it isn't ready")
+  expect estimate.low <= to <= estimate.high and estimate.width() <= 0.2
+  expect (values[69] - to).abs() > 0.9
+
+  true_time_left = 30.0 * ((from - to).abs() / 0.2).ln() - 69.0
+  expect estimate.time_left.float_seconds().is_near(true_time_left, 1.5)
+}
+
+test "it's ready exactly when the last few ranges were all within the tolerance" {
+  required_readings = each(1, 2, 5, 12)
+  values = measured(List.filled_by(120, warming), each(0..3), noise: 0.08)
+  predictions = predictions_for(values, Settings { ..thermometer, required_readings })
+  agrees = predictions.map(p => p.estimate() is some(e) and e.high - e.low <= 0.2)
+
+  for index, prediction in predictions {
+    recent = agrees[..index + 1].last_items(required_readings)
+    expect (prediction is :ready(_)) == (recent.count(it_did => it_did) == required_readings)
+  }
+
+  expect predictions[119] is :ready(_)
+}
+
+test "readings can come at uneven times, on any scale" {
+  time_constant = each(2ms, 30s, 72h)
+  var predictor = Predictor.new(Settings { tolerance: 0.01, resolution: 0.0, slowest: 1000h })
+  var rng = random.new(1), elapsed = 0s
+  while elapsed < time_constant {
+    share = elapsed.float_seconds() / time_constant.float_seconds()
+    _ = predictor.add(elapsed - 5h, 37.0 - 17.0 * (-share).exp())
+    elapsed += time_constant / rng.between(5, 60)
+  }
+
+  expect predictor.prediction() is :ready(estimate) and estimate.value.is_near(37.0, 0.001)
+  expect predictor.started_at() == -5h
+}
+
+test "a process that's slower than the slowest curve has no visible limit" {
+  values = List.filled_by(100, warming)
+  predictions = predictions_for(values, Settings { ..thermometer, slowest: 20s })
+  expect predictions.all(prediction => prediction is :no_visible_limit)
+}
+
+test "a bad reading is refused, and changes nothing" {
+  values = measured(List.filled_by(60, warming), 1)
+  var predictor = Predictor.new(thermometer)
+  _ = feed(edit predictor, values[..30])
+
+  expect predictor.add(30s, each(F64.nan(), F64.infinity(), -F64.infinity())) fails :not_finite
+  expect predictor.add(30s, -1.1e100) fails :too_large
+  expect predictor.add(29s, 30.0) fails :out_of_order
+  expect predictor.add(3s, 30.0) fails :out_of_order
+  expect feed(edit predictor, values[30..], 30s) == predictions_for(values)[30..]
+}
+
+test "after a restart it behaves as a new predictor does" {
+  var predictor = Predictor.new(thermometer)
+  _ = feed(edit predictor, measured(List.filled_by(80, warming), 1))
+  expect predictor.prediction() is :ready(_)
+
+  predictor.restart()
+  expect predictor.prediction() is :no_visible_limit and predictor.started_at() is none
+
+  cooling = measured(List.filled_by(60, second => decay(35.0, 4.0, 20.0, second)), 2)
+  expect feed(edit predictor, cooling) == predictions_for(cooling)
+}

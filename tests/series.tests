@@ -1,0 +1,28 @@
+// Helpers that make up readings, and feed them to a predictor.
+import random
+import settling { Prediction, Predictor, Settings }
+
+pub const thermometer = Settings { tolerance: 0.2, resolution: 0.01 }
+
+pub fn decay(from: F64, to: F64, time_constant: F64, second: Int) -> F64 {
+  to + (from - to) * (F64(-second) / time_constant).exp()
+}
+
+// A probe that goes from a room into a warm bath.
+pub fn warming(second: Int) -> F64 { decay(20.0, 37.0, 30.0, second) }
+
+// What the thermometer shows of each true value, with its noise and its rounding.
+pub fn measured(values: [F64], seed: Int, noise: F64 = 0.02) -> List<F64> {
+  var rng = random.new(seed)
+  values.map(value => (value + noise * rng.normal()).round_to(2))
+}
+
+// Adds a value each second, and returns the prediction after each.
+pub fn feed(edit predictor: Predictor, values: [F64], from: Duration = 0s) -> List<Prediction> {
+  List.filled_by(values.size, index => predictor.add(from + 1s * index, values[index]))
+}
+
+pub fn predictions_for(values: [F64], settings: Settings = thermometer) -> List<Prediction> {
+  var predictor = Predictor.new(settings)
+  feed(edit predictor, values)
+}
