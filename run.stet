@@ -2,6 +2,7 @@
 
 import ./bank { Bank }
 import ./consensus { Consensus, Estimate }
+import ./pace { Pace }
 import ./settling { Settings }
 
 pub data Reading { at: Duration, value: F64 }
@@ -11,10 +12,15 @@ pub fn Reading.seconds_since(self, earlier: Reading) -> F64 {
   F64(@at.micros() - earlier.at.micros()) / 1e6
 }
 
+pub fn Reading.rate_since(self, earlier: Reading) -> F64 {
+  (@value - earlier.value) / @seconds_since(earlier)
+}
+
 pub type Run {
   pub readonly first: Reading,
   pub readonly latest: Reading,
   bank: Bank,
+  pace: Pace = Pace.new(),
   pub readonly estimate: Estimate? = none,
   // How many readings in a row, up to the latest, had a range within the tolerance.
   pub readonly agreed_for: Int = 0,
@@ -27,11 +33,17 @@ pub fn Run.new(first: Reading, settings: Settings) -> Run {
 // The reading has to be later than the latest one.
 pub fn Run.add(edit self, reading: Reading, settings: Settings) {
   seconds = reading.seconds_since(@first)
+  @pace.add(reading.rate_since(@latest))
   @latest = reading
   @bank.add(seconds, reading.value - @first.value)
 
   consensus = Consensus.of(@bank.solve(), @first.value, settings.resolution)
-  @estimate = consensus?.estimate(seconds, settings.tolerance)
+  @estimate = if @pace.is_unrelenting() {
+    none
+  } else {
+    consensus?.estimate(seconds, settings.tolerance)
+  }
+
   agrees = @estimate is some(estimate) and estimate.width() <= settings.tolerance
   @agreed_for = if agrees { @agreed_for + 1 } else { 0 }
 }

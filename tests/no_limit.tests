@@ -1,0 +1,39 @@
+import settling { Settings }
+import ./series { measured, predictions_for, thermometer }
+
+type Shape = straight | square | fifth_power | growing | doubling
+
+fn height(shape: Shape, second: Int) -> F64 {
+  t = F64(second)
+  match shape {
+    :straight => t
+    :square => t * t
+    :fifth_power => t.powi(5)
+    :growing => (t / 20.0).exp()
+    :doubling => t.exp2()
+  }
+}
+
+test "an exact straight or accelerating series never shows a limit" {
+  shape = each(Shape.all)
+  scale = each(1e-12, -0.1, 1e6)
+  settings = Settings { tolerance: 0.2, resolution: 0.0, slowest: each(2s, 1h) }
+  values = List.filled_by(60, second => scale * height(shape, second))
+  expect predictions_for(values, settings).all(prediction => prediction is :no_visible_limit)
+}
+
+test "nor does one with noise and rounding" {
+  shape = each(Shape.all)
+  scale = each(0.002, -0.1)
+  values = measured(List.filled_by(200, second => 20.0 + scale * height(shape, second)), each(0..2))
+  expect predictions_for(values).all(prediction => prediction is :no_visible_limit)
+}
+
+test "a level series is ready once it has been level for long enough" {
+  values = measured(List.filled(120, 21.5), 1, noise: each(0.0, 0.02))
+  predictions = predictions_for(values, Settings { ..thermometer, slowest: 2m })
+  expect predictions[8] is :no_visible_limit
+  expect predictions[119] is :ready(estimate)
+    and estimate.value.is_near(21.5, 0.02)
+    and estimate.time_left == 0s
+}
