@@ -3,18 +3,8 @@
 import ./bank { Bank }
 import ./consensus { Consensus, Estimate }
 import ./pace { Pace }
+import ./reading { Reading }
 import ./settling { Settings }
-
-pub data Reading { at: Duration, value: F64 }
-
-// This subtracts microseconds, since a difference of two Durations is clamped.
-pub fn Reading.seconds_since(self, earlier: Reading) -> F64 {
-  F64(@at.micros() - earlier.at.micros()) / 1e6
-}
-
-pub fn Reading.rate_since(self, earlier: Reading) -> F64 {
-  (@value - earlier.value) / @seconds_since(earlier)
-}
 
 pub type Run {
   pub readonly first: Reading,

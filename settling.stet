@@ -3,7 +3,8 @@
 pub module
 
 import ./consensus
-import ./run { Reading, Run }
+import ./reading { Reading }
+import ./run { Run }
 
 // The fits add up squares of readings, which an F64 can only hold for sizes between these.
 const smallest_scale = 1e-100
