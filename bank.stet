@@ -21,8 +21,11 @@ const search_steps = 32
 // How many evenly spaced fits stand for all of those within a bound.
 const sample_count = 32
 
+// A curve with this time constant is straight, to an F64's precision, for as long as any Duration.
+const line_time_constant = 1e30
+
 // The first reading is the origin of the times and values that the bank takes and returns.
-pub type Bank { fits: List<RunningFit>, pub readonly reading_count: Int }
+pub type Bank { fits: List<RunningFit>, line: RunningFit, pub readonly reading_count: Int }
 
 // The fastest curve is over within a microsecond, the least time that two readings can be apart.
 pub fn Bank.new(slowest: Duration) -> Bank {
@@ -33,7 +36,7 @@ pub fn Bank.new(slowest: Duration) -> Bank {
     RunningFit.new(time_constant_at(slowest.float_seconds(), F64(index - reach)))
   })
 
-  Bank { fits, reading_count: 1 }
+  Bank { fits, line: RunningFit.new(line_time_constant), reading_count: 1 }
 }
 
 fn time_constant_at(slowest: F64, position: F64) -> F64 {
@@ -42,6 +45,7 @@ fn time_constant_at(slowest: F64, position: F64) -> F64 {
 
 pub fn Bank.add(edit self, seconds: F64, value: F64) {
   for edit running in @fits { running.add(seconds, value) }
+  @line.add(seconds, value)
   @reading_count += 1
 }
 
@@ -50,6 +54,7 @@ pub type Solution {
   fits: List<Fit>,
   best_position: F64,
   pub readonly best: Fit,
+  pub readonly line: Fit,
   pub readonly level_error: F64,
   pub readonly reading_count: Int,
 }
@@ -59,11 +64,22 @@ pub fn Bank.solve(self) -> Solution {
   fits = @fits.map(running => running.solve())
   best_position = find_best(fits)
   best = interpolate(fits, best_position)
-  level_error = @fits[0].level_error()
-  Solution { fits, best_position, best, level_error, reading_count: @reading_count }
+  Solution {
+    fits,
+    best_position,
+    best,
+    line: @line.solve(),
+    level_error: @line.level_error(),
+    reading_count: @reading_count,
+  }
 }
 
 pub fn Solution.slowest(self) -> Fit { @fits[reach] }
+
+// Returns the best curve, or the straight line if that follows the readings more closely.
+pub fn Solution.closest(self) -> Fit {
+  if @line.error < @best.error { @line } else { @best }
+}
 
 // Two errors that differ by less than this can't be told apart.
 pub fn Solution.error_blur(self) -> F64 { @level_error * error_precision }

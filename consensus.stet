@@ -32,8 +32,8 @@ type Candidate { fit: Fit, value: F64, low: F64, high: F64, weight: F64 }
 
 pub type Consensus {
   candidates: List<Candidate>,
-  // Whether the slowest curve is plausible. It stands for a straight line, and it's also the one
-  // that comes nearest to an accelerating series.
+  // Whether a straight line is plausible, or the slowest curve, which stands for all slower ones.
+  // These also come nearer to an accelerating series than the other curves do.
   may_be_straight: Bool,
   is_sloping: Bool,
 }
@@ -52,11 +52,10 @@ pub fn Consensus.of(solution: Solution, origin: F64, resolution: F64) -> Consens
     Candidate { fit, value, low: value - margin, high: value + margin, weight }
   })
 
-  slowest = solution.slowest()
-  max_level_error = error_bound(solution, slowest, freedom(solution), resolution)
+  max_level_error = error_bound(solution, solution.line, freedom(solution), resolution)
   Consensus {
     candidates,
-    may_be_straight: slowest.error <= max_error,
+    may_be_straight: min(solution.line.error, solution.slowest().error) <= max_error,
     is_sloping: solution.level_error > max_level_error,
   }
 }

@@ -1,39 +1,69 @@
 // The readings since the latest restart, and what they predict.
 
-import ./bank { Bank }
+import ./bank { Bank, Solution }
 import ./consensus { Consensus, Estimate }
+import ./disturbance { Verdict, Watch }
+import ./noise { Noise }
 import ./pace { Pace }
 import ./reading { Reading }
 import ./settling { Settings }
+
+// Noise is taken to be at least this share of the tolerance, so that a very quiet sensor doesn't
+// restart over misses that its user wouldn't care about.
+const least_noise_share = 0.1
 
 pub type Run {
   pub readonly first: Reading,
   pub readonly latest: Reading,
   bank: Bank,
+  solution: Solution? = none,
+  noise: Noise,
   pace: Pace = Pace.new(),
+  watch: Watch = Watch.new(),
   pub readonly estimate: Estimate? = none,
   // How many readings in a row, up to the latest, had a range within the tolerance.
   pub readonly agreed_for: Int = 0,
 }
 
 pub fn Run.new(first: Reading, settings: Settings) -> Run {
-  Run { first, latest: first, bank: Bank.new(settings.slowest) }
+  Run { first, latest: first, bank: Bank.new(settings.slowest), noise: Noise.new(first) }
 }
 
-// The reading has to be later than the latest one.
-pub fn Run.add(edit self, reading: Reading, settings: Settings) {
-  seconds = reading.seconds_since(@first)
+// The reading has to be later than the latest one. If it shows a disturbance, the run is over.
+pub fn Run.add(edit self, reading: Reading, settings: Settings) -> Verdict {
+  verdict = @fit_unless_off_curve(reading, settings)
+  @noise.add(reading)
   @pace.add(reading.rate_since(@latest))
   @latest = reading
-  @bank.add(seconds, reading.value - @first.value)
 
-  consensus = Consensus.of(@bank.solve(), @first.value, settings.resolution)
-  @estimate = if @pace.is_unrelenting() {
-    none
-  } else {
-    consensus?.estimate(seconds, settings.tolerance)
-  }
-
+  // A stray may be the start of a disturbance, so nothing is predicted until the next reading.
+  @estimate = if verdict is :on_curve { @current_estimate(settings) } else { none }
   agrees = @estimate is some(estimate) and estimate.width() <= settings.tolerance
   @agreed_for = if agrees { @agreed_for + 1 } else { 0 }
+  verdict
+}
+
+// Tries the reading on a copy of the bank, and keeps the copy if the reading belongs to the curve.
+fn Run.fit_unless_off_curve(edit self, reading: Reading, settings: Settings) -> Verdict {
+  seconds = reading.seconds_since(@first)
+  value = reading.value - @first.value
+  var bank = @bank
+  bank.add(seconds, value)
+  solution = bank.solve()
+
+  if @solution is some(before) and @noise.deviation() is some(measured) {
+    deviation = max(measured, max(settings.resolution, least_noise_share * settings.tolerance))
+    verdict = @watch.judge(disturbance.miss(before, solution, seconds, value) / deviation)
+    if verdict is not :on_curve { return verdict }
+  }
+
+  @bank = bank
+  @solution = solution
+  :on_curve
+}
+
+fn Run.current_estimate(self, settings: Settings) -> Estimate? {
+  if @pace.is_unrelenting() { return none }
+  consensus = try Consensus.of(try @solution, @first.value, settings.resolution)
+  consensus.estimate(@latest.seconds_since(@first), settings.tolerance)
 }

@@ -30,7 +30,8 @@ pub data Settings {
 pub type Estimate = consensus.Estimate
 
 pub type Prediction =
-  // The series is straight or accelerating, or it's too early to tell that it isn't.
+  // The series is straight or accelerating, or it's too early to tell that it isn't, or the latest
+  // reading was far off the curve.
   | no_visible_limit
   // It's leveling off, but the fits haven't agreed for long enough.
   | tentative(Estimate)
@@ -62,18 +63,20 @@ pub type Predictor { pub readonly settings: Settings, run: Run? }
 pub fn Predictor.new(settings: Settings) -> Predictor { Predictor { settings, run: none } }
 
 // Takes the reading at time `at`, which can be counted from any moment, and returns the prediction.
+// If the readings have left their curve, it restarts with this one as the first.
 pub fn Predictor.add(edit self, at: Duration, value: F64) -> Prediction fails BadReading {
   if not value.is_finite() { fail :not_finite }
   if value.abs() > largest_value { fail :too_large }
   if @run is some(run) and at <= run.latest.at { fail :out_of_order }
 
   reading = Reading { at, value }
-  if edit @run is some(run) {
-    run.add(reading, @settings)
+  continues = if edit @run is some(run) {
+    run.add(reading, @settings) is not :disturbed
   } else {
-    @run = Run.new(reading, @settings)
+    false
   }
 
+  if not continues { @run = Run.new(reading, @settings) }
   @prediction()
 }
 

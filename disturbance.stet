@@ -1,0 +1,36 @@
+// Notices when readings stop following the curve that the earlier ones drew.
+
+import ./bank { Solution }
+
+// These three are in standard deviations of the noise. A reading that misses by more than the first
+// is a stray. What each miss has beyond the second adds up, and the third is the sum that shows a
+// disturbance. So it takes three strays in a row on one side, or a longer run of smaller misses.
+const stray_miss = 5.0
+const forgiven_miss = 0.75
+const disturbed_sum = 12.0
+
+// Returns how far a reading lies above the curve, or below it if negative. `before` is the solution
+// without the reading, and `after` is the one with it. Going by the error that the reading added
+// allows for how loosely the earlier readings had pinned the curve down.
+pub fn miss(before: Solution, after: Solution, seconds: F64, value: F64) -> F64 {
+  added_error = after.closest().error - before.closest().error - after.error_blur()
+  max(added_error, 0.0).sqrt().copysign(value - before.closest().value_at(seconds))
+}
+
+pub type Verdict = on_curve | stray | disturbed
+
+// This is a two-sided cumulative sum (CUSUM) test.
+pub type Watch { above: F64, below: F64 }
+
+pub fn Watch.new() -> Watch { Watch { above: 0.0, below: 0.0 } }
+
+// Takes a reading's miss, in standard deviations of the noise.
+pub fn Watch.judge(edit self, deviations: F64) -> Verdict {
+  // One wild reading mustn't be enough for a restart.
+  counted = deviations.clamp(-stray_miss, stray_miss)
+  @above = max(@above + counted - forgiven_miss, 0.0)
+  @below = max(@below - counted - forgiven_miss, 0.0)
+
+  if max(@above, @below) > disturbed_sum { return :disturbed }
+  if deviations.abs() > stray_miss { :stray } else { :on_curve }
+}

@@ -1,0 +1,82 @@
+import settling { Predictor }
+import ./series { decay, feed, measured, predictions_for, thermometer, warming }
+
+// The probe is moved to another bath at second 100.
+fn moved_to(final_value: F64, seed: Int) -> List<F64> {
+  values = List.filled_by(260, second => {
+    if second < 100 {
+      warming(second)
+    } else {
+      decay(warming(100), final_value, 30.0, second - 100)
+    }
+  })
+
+  measured(values, seed)
+}
+
+test "moving the probe withdraws the answer, and leads to the new one" {
+  final_value = each(5.0, 36.0, 38.0, 60.0)
+  values = moved_to(final_value, each(0..2))
+  var predictor = Predictor.new(thermometer)
+  predictions = feed(edit predictor, values)
+
+  expect predictor.started_at() is some(start) and 100s < start <= 112s
+  expect predictions[100] is :ready(before) and before.value.is_near(37.0, 0.1)
+  expect predictions[112] is not :ready(_)
+  expect predictions[259] is :ready(after) and after.value.is_near(final_value, 0.1)
+}
+
+test "after a disturbance it behaves as a new predictor does" {
+  values = moved_to(50.0, 1)
+  var predictor = Predictor.new(thermometer)
+  predictions = feed(edit predictor, values)
+
+  start = predictor.started_at()?.seconds() else panic("it has readings")
+  expect start > 100 and predictions[start..] == predictions_for(values[start..])
+}
+
+test "a jump withdraws the answer at once, and restarts on its third reading" {
+  var predictor = Predictor.new(thermometer)
+  _ = feed(edit predictor, measured(List.filled_by(100, warming), 1))
+  expect predictor.prediction() is :ready(_)
+
+  value = each(30.0, 37.0, 1e100)
+  expect predictor.add(100s, value) is :no_visible_limit
+  expect predictor.add(101s, value) is :no_visible_limit and predictor.started_at() == 0s
+  expect predictor.add(102s, value) is :no_visible_limit and predictor.started_at() == 102s
+}
+
+test "a lone spike is left out of the fits, and the agreement has to be earned again" {
+  var values = measured(List.filled_by(100, warming), 1), predictor = Predictor.new(thermometer)
+  values[80] = each(85.0, -127.0, 9.9e37)
+  predictions = feed(edit predictor, values)
+
+  expect predictor.started_at() == 0s
+  expect predictions[79] is :ready(_) and predictions[80] is :no_visible_limit
+  expect predictions[81..85].all(prediction => prediction is :tentative(_))
+  expect predictions[85] is :ready(estimate) and estimate.value.is_near(37.0, 0.1)
+}
+
+test "the readings may begin before the probe is dipped" {
+  wait = each(1, 2, 5, 9, 40)
+  values = measured(List.filled_by(wait + 100, second => warming(max(second - wait, 0))), 1)
+  predictions = predictions_for(values)
+
+  expect predictions[wait + 99] is :ready(_)
+  expect predictions.all(p => p is not :ready(estimate) or estimate.value.is_near(37.0, 0.2))
+}
+
+test "a spike that comes before the noise is known doesn't stall the answer" {
+  var values = measured(List.filled_by(100, warming), 1)
+  values[each(0..4)] = 85.0
+  expect predictions_for(values)[99] is :ready(estimate) and estimate.value.is_near(37.0, 0.1)
+}
+
+test "noise alone doesn't restart a curve or a straight line" {
+  is_straight = each(false, true)
+  values =
+    List.filled_by(600, second => if is_straight { 0.1 * F64(second) } else { warming(second) })
+  var predictor = Predictor.new(thermometer)
+  _ = feed(edit predictor, measured(values, 1, noise: each(0.0, 0.02, 0.5)))
+  expect predictor.started_at() == 0s
+}
