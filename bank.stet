@@ -76,6 +76,8 @@ pub fn Bank.solve(self) -> Solution {
 
 pub fn Solution.slowest(self) -> Fit { @fits[reach] }
 
+pub fn Solution.fastest(self) -> Fit { @fits[@fits.size - reach - 1] }
+
 // Returns the best curve, or the straight line if that follows the readings more closely.
 pub fn Solution.closest(self) -> Fit {
   if @line.error < @best.error { @line } else { @best }

@@ -36,6 +36,9 @@ pub type Consensus {
   // These also come nearer to an accelerating series than the other curves do.
   may_be_straight: Bool,
   is_sloping: Bool,
+  // Whether all of the movement may have come between the first two readings. That's also how a
+  // glitch in the first one looks, so it says nothing about where the rest are heading.
+  pub readonly is_only_a_jump: Bool,
 }
 
 // `origin` is the value of the bank's first reading. Returns none if there are too few readings to
@@ -44,7 +47,9 @@ pub fn Consensus.of(solution: Solution, origin: F64, resolution: F64) -> Consens
   if solution.reading_count <= curve_parameters { return none }
 
   best = solution.best
-  max_error = error_bound(solution, best, independent_residuals(solution), resolution)
+  by_noise = noise_bound(solution, best, independent_residuals(solution))
+  by_rounding = rounding_bound(solution, resolution)
+  max_error = max(by_noise, by_rounding)
   candidates = solution.fits_within(max_error).map(fit => {
     value = origin + fit.final_value()
     margin = ((max_error - fit.error) * fit.leverage).sqrt()
@@ -52,11 +57,14 @@ pub fn Consensus.of(solution: Solution, origin: F64, resolution: F64) -> Consens
     Candidate { fit, value, low: value - margin, high: value + margin, weight }
   })
 
-  max_level_error = error_bound(solution, solution.line, freedom(solution), resolution)
+  may_be_straight = min(solution.line.error, solution.slowest().error) <= max_error
+  max_level_error = max(noise_bound(solution, solution.line, freedom(solution)), by_rounding)
+  max_jump_error = by_noise + resolution * resolution
   Consensus {
     candidates,
-    may_be_straight: min(solution.line.error, solution.slowest().error) <= max_error,
+    may_be_straight,
     is_sloping: solution.level_error > max_level_error,
+    is_only_a_jump: not may_be_straight and solution.fastest().error <= max_jump_error,
   }
 }
 
@@ -73,15 +81,17 @@ fn independent_residuals(solution: Solution) -> F64 {
   max(all * durbin_watson / (4.0 - durbin_watson), min(all, least_freedom))
 }
 
-// Returns the largest error that isn't clearly worse than this fit's.
-fn error_bound(solution: Solution, fit: Fit, residual_count: F64, resolution: F64) -> F64 {
-  // The noise is only known from the residuals, so this approximates Student's t distribution.
+// Returns the largest error that's worse than this fit's by no more than noise would explain. The
+// noise is only known from the residuals, so the factor approximates Student's t distribution.
+fn noise_bound(solution: Solution, fit: Fit, residual_count: F64) -> F64 {
   factor = (standard_errors * standard_errors / (residual_count - 0.5)).exp()
-  by_noise = max(fit.error, solution.error_blur()) * factor
+  max(fit.error, solution.error_blur()) * factor + solution.error_blur()
+}
 
-  // Rounding needn't average out: every reading can be off by half a step.
-  by_rounding = F64(solution.reading_count) * resolution * resolution / 4.0
-  max(by_noise, by_rounding) + solution.error_blur()
+// Returns the error that rounding alone could give the true curve. Rounding needn't average out, as
+// every reading can be off by half a step.
+fn rounding_bound(solution: Solution, resolution: F64) -> F64 {
+  F64(solution.reading_count) * resolution * resolution / 4.0
 }
 
 // A fit's weight falls along a bell curve, from 1 for the best to almost 0 for the least plausible.
@@ -92,7 +102,7 @@ fn likelihood(excess_error: F64, max_excess: F64) -> F64 {
 
 // Returns the prediction as of `seconds` after the first reading, or none if no limit is visible.
 pub fn Consensus.estimate(self, seconds: F64, tolerance: F64) -> Estimate? {
-  if @may_be_straight and @is_sloping { return none }
+  if @is_only_a_jump or (@may_be_straight and @is_sloping) { return none }
 
   low = @candidates.map(candidate => candidate.low).min() else panic("the best fit is plausible")
   high = @candidates.map(candidate => candidate.high).max() else panic("the best fit is plausible")

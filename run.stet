@@ -12,6 +12,10 @@ import ./settling { Settings }
 // restart over misses that its user wouldn't care about.
 const least_noise_share = 0.1
 
+// It can take this many readings to tell a fast curve from a jump after the first reading. A run
+// that still looks like a jump starts again, to be rid of that reading.
+const jump_patience = 16
+
 pub type Run {
   pub readonly first: Reading,
   pub readonly latest: Reading,
@@ -29,18 +33,26 @@ pub fn Run.new(first: Reading, settings: Settings) -> Run {
   Run { first, latest: first, bank: Bank.new(settings.slowest), noise: Noise.new(first) }
 }
 
-// The reading has to be later than the latest one. If it shows a disturbance, the run is over.
-pub fn Run.add(edit self, reading: Reading, settings: Settings) -> Verdict {
+// The reading has to be later than the latest one. Returns false if the run has to start again.
+pub fn Run.add(edit self, reading: Reading, settings: Settings) -> Bool {
   verdict = @fit_unless_off_curve(reading, settings)
   @noise.add(reading)
   @pace.add(reading.rate_since(@latest))
   @latest = reading
 
   // A stray may be the start of a disturbance, so nothing is predicted until the next reading.
-  @estimate = if verdict is :on_curve { @current_estimate(settings) } else { none }
+  consensus = if verdict is :on_curve { @consensus(settings) } else { none }
+  @estimate = consensus?.estimate(reading.seconds_since(@first), settings.tolerance)
   agrees = @estimate is some(estimate) and estimate.width() <= settings.tolerance
   @agreed_for = if agrees { @agreed_for + 1 } else { 0 }
-  verdict
+
+  began_with_jump = consensus?.is_only_a_jump == true and @bank.reading_count >= jump_patience
+  verdict is not :disturbed and not began_with_jump
+}
+
+fn Run.consensus(self, settings: Settings) -> Consensus? {
+  if @pace.is_unrelenting() { return none }
+  Consensus.of(try @solution, @first.value, settings.resolution)
 }
 
 // Tries the reading on a copy of the bank, and keeps the copy if the reading belongs to the curve.
@@ -60,10 +72,4 @@ fn Run.fit_unless_off_curve(edit self, reading: Reading, settings: Settings) -> 
   @bank = bank
   @solution = solution
   :on_curve
-}
-
-fn Run.current_estimate(self, settings: Settings) -> Estimate? {
-  if @pace.is_unrelenting() { return none }
-  consensus = try Consensus.of(try @solution, @first.value, settings.resolution)
-  consensus.estimate(@latest.seconds_since(@first), settings.tolerance)
 }

@@ -70,12 +70,7 @@ pub fn Predictor.add(edit self, at: Duration, value: F64) -> Prediction fails Ba
   if @run is some(run) and at <= run.latest.at { fail :out_of_order }
 
   reading = Reading { at, value }
-  continues = if edit @run is some(run) {
-    run.add(reading, @settings) is not :disturbed
-  } else {
-    false
-  }
-
+  continues = if edit @run is some(run) { run.add(reading, @settings) } else { false }
   if not continues { @run = Run.new(reading, @settings) }
   @prediction()
 }

@@ -1,5 +1,5 @@
 import settling { Settings }
-import ./series { measured, predictions_for, thermometer }
+import ./series { decay, measured, predictions_for, thermometer }
 
 type Shape = straight | square | fifth_power | growing | doubling
 
@@ -36,4 +36,23 @@ test "a level series is ready once it has been level for long enough" {
   expect predictions[119] is :ready(estimate)
     and estimate.value.is_near(21.5, 0.02)
     and estimate.time_left == 0s
+}
+
+test "a glitch in the first reading isn't a curve that has leveled off" {
+  values = List.filled_by(100, second => 20.0 + 0.002 * F64(second))
+  var readings = measured(values, each(0..3), noise: each(0.0, 0.02))
+  readings[0] = each(0.0, 20.3, 85.0)
+  expect predictions_for(readings).all(prediction => prediction is :no_visible_limit)
+}
+
+test "a series that's level after its first reading is judged as a level one" {
+  values = measured([20.0] + List.filled(140, 37.0), 1)
+  predictions = predictions_for(values, Settings { ..thermometer, slowest: 2m })
+  expect predictions[..20].all(prediction => prediction is :no_visible_limit)
+  expect predictions[140] is :ready(estimate) and estimate.value.is_near(37.0, 0.02)
+}
+
+test "a curve that's over within a few readings still has a limit" {
+  values = measured(List.filled_by(20, second => decay(20.0, 37.0, 0.5, second)), each(0..3))
+  expect predictions_for(values)[19] is :ready(estimate) and estimate.value.is_near(37.0, 0.05)
 }
