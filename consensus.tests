@@ -73,3 +73,36 @@ test "residuals that drift together give a wider range than as much independent 
     and estimate_of(jittery) is some(narrow)
     and wide.width() > 2.0 * narrow.width()
 }
+
+// A plain least-squares fit to stored readings, which returns the least error that any curve ending
+// at `final_value` has. It tries time constants from 10 to 100 seconds, 0.02% apart.
+fn least_error_ending_at(values: [F64], final_value: F64) -> F64 {
+  var least = F64.infinity(), time_constant = 10.0
+  while time_constant < 100.0 {
+    var xx = 0.0, xy = 0.0, yy = 0.0
+    for second, value in values {
+      x = (F64(-second) / time_constant).exp()
+      xx += x * x
+      xy += x * (value - final_value)
+      yy += (value - final_value) * (value - final_value)
+    }
+
+    least = min(least, yy - xy * xy / xx)
+    time_constant *= 1.0002
+  }
+
+  least
+}
+
+test "the range ends where a search of all curves finds them to stop being plausible" {
+  count = each(25, 60)
+  values = List.filled_by(count, i => warming(i) + if i % 2 == 0 { 0.03 } else { -0.03 })
+  estimate = estimate_of(values) else panic("there's a limit")
+  bound = least_error_ending_at(values, estimate.value) * (16.0 / (F64(count) - 3.5)).exp()
+
+  step = 0.02 * estimate.width()
+  expect least_error_ending_at(values, estimate.low - step) > bound
+  expect least_error_ending_at(values, estimate.low + step) < bound
+  expect least_error_ending_at(values, estimate.high - step) < bound
+  expect least_error_ending_at(values, estimate.high + step) > bound
+}

@@ -1,0 +1,66 @@
+import random
+import settling { Predictor, Settings, largest_value }
+import ./series { decay, measured, predictions_for }
+
+// The seeds are fixed, since any noise is bound to mislead the fits once in a while.
+test "on random curves, a ready answer is right and a range rarely misses" {
+  set_time_limit(120s)
+  var rng = random.new(2027), ranges = 0, misses = 0
+  for seed in 0..60 {
+    final_value = 200.0 * rng.float() - 100.0
+    start = final_value + (3.0 + 40.0 * rng.float()) * if rng.chance(0.5) { 1.0 } else { -1.0 }
+    time_constant = 2.0 + 23.0 * rng.float()
+    values = List.filled_by(120, second => decay(start, final_value, time_constant, second))
+    predictions = predictions_for(measured(values, seed, noise: 0.06 * rng.float()))
+
+    expect predictions.any(prediction => prediction is :ready(_))
+    expect predictions.all(
+      p => p is not :ready(estimate) or estimate.value.is_near(final_value, 0.2)
+    )
+    for estimate in predictions.filter_map(prediction => prediction.estimate()) {
+      ranges += 1
+      if not estimate.low <= final_value <= estimate.high { misses += 1 }
+    }
+  }
+
+  expect ranges > 6000 and misses * 1000 <= ranges
+}
+
+test "the unit of the readings makes no difference" {
+  unit = each(1e-95, 1e-9, 1e95)
+  values = measured(List.filled_by(80, second => decay(20.0, 37.0, 30.0, second)), 1)
+  settings = Settings { tolerance: 0.2 * unit, resolution: 0.01 * unit }
+  :ready(plain) = predictions_for(values)[79] else panic("it isn't ready")
+  expect predictions_for(values.map(value => value * unit), settings)[79] is :ready(scaled)
+    and (scaled.value / unit).is_near(plain.value, 1e-4)
+    and (scaled.width() / unit).is_near(plain.width(), 1e-4)
+}
+
+// Returns a number of any size from 10^least to 10^most.
+fn any_scale(edit rng: random.Rng, least: Int, most: Int) -> F64 {
+  10.0.powi(rng.between(least, most))
+}
+
+test "at any scale of time, value and settings, an estimate is finite and in order" (seed: u64) {
+  var rng = random.new(seed)
+  size = any_scale(edit rng, -320, 98)
+  noise = size * any_scale(edit rng, -20, 0)
+  gap = 1 << rng.between(0, 54)
+  var predictor = Predictor.new(Settings {
+    tolerance: any_scale(edit rng, -99, 99),
+    resolution: if rng.chance(0.5) { 0.0 } else { any_scale(edit rng, -320, 99) },
+    required_readings: rng.between(1, 3),
+    slowest: 1us * (1 << rng.between(0, 60)),
+  })
+
+  var at = -1us * (1 << 60)
+  for step in 0..24 {
+    at += 1us * if rng.chance(0.1) { 1 << rng.between(0, 55) } else { gap }
+    on_curve = decay(size, 0.0, 5.0, step) + noise * rng.normal()
+    prediction = predictor.add(at, if rng.chance(0.03) { -largest_value } else { on_curve })
+    expect prediction.estimate() is not some(estimate)
+      or (estimate.width().is_finite()
+        and estimate.low <= estimate.value <= estimate.high
+        and estimate.time_left >= 0s)
+  }
+}
