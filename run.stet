@@ -35,6 +35,14 @@ pub fn Run.new(first: Reading, settings: Settings) -> Run {
 
 // The reading has to be later than the latest one. Returns false if the run has to start again.
 pub fn Run.add(edit self, reading: Reading, settings: Settings) -> Bool {
+  claim identical(@first, old @first) and identical(@latest, reading)
+  claim @agreed_for
+    == if @estimate is some(estimate) and estimate.width() <= settings.tolerance {
+      old @agreed_for + 1
+    } else {
+      0
+    }
+
   verdict = @fit_unless_off_curve(reading, settings)
   @noise.add(reading)
   @pace.add(reading.rate_since(@latest))

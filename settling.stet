@@ -65,6 +65,27 @@ pub fn Predictor.new(settings: Settings) -> Predictor { Predictor { settings, ru
 // Takes the reading at time `at`, which can be counted from any moment, and returns the prediction.
 // If the readings have left their curve, it restarts with this one as the first.
 pub fn Predictor.add(edit self, at: Duration, value: F64) -> Prediction fails BadReading {
+  claim fails
+    == (not value.abs() <= largest_value
+      or ((old self).latest() is some(latest) and at <= latest.at))
+  claim if fails { identical(self, old self) }
+  claim identical(@settings, old @settings)
+
+  // A run that begins with this reading is made from it and the settings alone.
+  claim if succeeds {
+    @started_at() == (old self).started_at()
+      or identical(@run, some(Run.new(Reading { at, value }, @settings)))
+  }
+
+  claim if succeeds {
+    @agreed_for()
+      == if result.agrees_within(@settings.tolerance) { (old self).agreed_for() + 1 } else { 0 }
+  }
+
+  claim if succeeds {
+    (result is :ready(_)) == (@agreed_for() >= @settings.required_readings)
+  }
+
   if not value.is_finite() { fail :not_finite }
   if value.abs() > largest_value { fail :too_large }
   if @run is some(run) and at <= run.latest.at { fail :out_of_order }
@@ -90,4 +111,18 @@ pub fn Predictor.prediction(self) -> Prediction {
 pub fn Predictor.started_at(self) -> Duration? { @run?.first.at }
 
 // Forgets every reading. The next one can have any time.
-pub fn Predictor.restart(edit self) { @run = none }
+pub fn Predictor.restart(edit self) {
+  claim identical(self, Predictor.new(old @settings))
+
+  @run = none
+}
+
+// The claims are written in terms of these definitions, which are never compiled.
+
+internal spec fn Prediction.agrees_within(self, tolerance: F64) -> Bool {
+  @estimate() is some(estimate) and estimate.high - estimate.low <= tolerance
+}
+
+internal spec fn Predictor.agreed_for(self) -> Int { @run?.agreed_for else 0 }
+
+internal spec fn Predictor.latest(self) -> Reading? { @run?.latest }
