@@ -102,6 +102,8 @@ fn likelihood(excess_error: F64, max_excess: F64) -> F64 {
 
 // Returns the prediction as of `seconds` after the first reading, or none if no limit is visible.
 pub fn Consensus.estimate(self, seconds: F64, tolerance: F64) -> Estimate? {
+  claim if result is some(estimate) and estimate.width() <= tolerance { @is_inside(estimate) }
+
   if @is_only_a_jump or (@may_be_straight and @is_sloping) { return none }
 
   low = @candidates.map(candidate => candidate.low).min() else panic("the best fit is plausible")
@@ -117,6 +119,13 @@ pub fn Consensus.estimate(self, seconds: F64, tolerance: F64) -> Estimate? {
   // A time that's too long for a Duration becomes the longest one, which is as good as forever.
   time_left = 1us * (seconds_left * 1e6).round().to_int_clamped()
   Estimate { value, low, high, time_left }
+}
+
+// Whether the estimate's range holds every plausible fit's own range.
+pub spec fn Consensus.is_inside(self, estimate: Estimate) -> Bool {
+  @candidates.size > 0 and every candidate in @candidates {
+    estimate.low <= candidate.low and candidate.high <= estimate.high
+  }
 }
 
 fn Consensus.weighted_mean(self, quantity: fn(Candidate) -> F64) -> F64 {

@@ -43,6 +43,8 @@ pub fn Run.add(edit self, reading: Reading, settings: Settings) -> Bool {
       0
     }
 
+  claim if @agreed_for > 0 { @has_fits_inside_estimate(settings) }
+
   verdict = @fit_unless_off_curve(reading, settings)
   @noise.add(reading)
   @pace.add(reading.rate_since(@latest))
@@ -61,6 +63,12 @@ pub fn Run.add(edit self, reading: Reading, settings: Settings) -> Bool {
 fn Run.consensus(self, settings: Settings) -> Consensus? {
   if @pace.is_unrelenting() { return none }
   Consensus.of(try @solution, @first.value, settings.resolution)
+}
+
+pub spec fn Run.has_fits_inside_estimate(self, settings: Settings) -> Bool {
+  @estimate is some(estimate)
+    and @consensus(settings) is some(consensus)
+    and consensus.is_inside(estimate)
 }
 
 // Tries the reading on a copy of the bank, and keeps the copy if the reading belongs to the curve.

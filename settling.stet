@@ -86,6 +86,12 @@ pub fn Predictor.add(edit self, at: Duration, value: F64) -> Prediction fails Ba
     (result is :ready(_)) == (@agreed_for() >= @settings.required_readings)
   }
 
+  claim if succeeds and result.agrees_within(@settings.tolerance) {
+    @run is some(run)
+      and identical(result.estimate(), run.estimate)
+      and run.has_fits_inside_estimate(@settings)
+  }
+
   if not value.is_finite() { fail :not_finite }
   if value.abs() > largest_value { fail :too_large }
   if @run is some(run) and at <= run.latest.at { fail :out_of_order }
