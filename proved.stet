@@ -35,3 +35,61 @@ pub fn predict_each(settings: Settings, readings: [Reading]) -> List<Prediction>
 
   predictions
 }
+
+// The change per second from the reading before this one.
+spec fn rate_at(readings: [Reading], index: Int) -> F64 {
+  if not 1 <= index < readings.size { return 0.0 }
+  micros = readings[index].at.micros() - readings[index - 1].at.micros()
+  (readings[index].value - readings[index - 1].value) / (F64(micros) / 1e6)
+}
+
+// Whether a rate goes in the given direction, and is at least 99% of an earlier one. The 1% lets in
+// a straight line whose values were rounded to floats.
+spec fn keeps_up(rate: F64, earlier: F64, is_rising: Bool) -> Bool {
+  if is_rising {
+    rate > 0.0 and rate >= 0.99 * earlier
+  } else {
+    rate < 0.0 and rate <= 0.99 * earlier
+  }
+}
+
+spec fn is_straight_or_accelerating(readings: [Reading], is_rising: Bool) -> Bool {
+  every later in 1..readings.size {
+    every earlier in 0..later {
+      keeps_up(rate_at(readings, later), rate_at(readings, earlier), is_rising)
+    }
+  }
+}
+
+// A straight or accelerating series has no visible limit, under any settings.
+pub fn ever_shows_limit(settings: Settings, readings: [Reading], is_rising: Bool) -> Bool {
+  claim if succeeds and is_straight_or_accelerating(readings, is_rising) { not result }
+
+  spec never_slows = is_straight_or_accelerating(readings, is_rising)
+  var predictor = Predictor.new(settings)
+  for done, reading in readings {
+    invariant identical(predictor.latest(), readings.get(done - 1))
+    invariant if never_slows { not predictor.pace().has_slowed }
+    invariant if never_slows {
+      every later in max(done, 1)..readings.size {
+        keeps_up(rate_at(readings, later), predictor.pace().peak_rate, is_rising)
+      }
+    }
+
+    invariant if never_slows {
+      if is_rising { predictor.pace().peak_rate >= 0.0 } else { predictor.pace().peak_rate <= 0.0 }
+    }
+
+    prove if predictor.latest() is some(latest) {
+      identical(reading.rate_since(latest), rate_at(readings, done))
+    }
+
+    prove if never_slows and done > 0 {
+      keeps_up(rate_at(readings, done), predictor.pace().peak_rate, is_rising)
+    }
+
+    if predictor.add(reading.at, reading.value) is not :no_visible_limit { return true }
+  }
+
+  false
+}

@@ -22,7 +22,7 @@ pub type Run {
   bank: Bank,
   solution: Solution? = none,
   noise: Noise,
-  pace: Pace = Pace.new(),
+  pub readonly pace: Pace = Pace.new(),
   watch: Watch = Watch.new(),
   pub readonly estimate: Estimate? = none,
   // How many readings in a row, up to the latest, had a range within the tolerance.

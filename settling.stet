@@ -3,6 +3,7 @@
 pub module
 
 import ./consensus
+import ./pace { Pace }
 import ./reading { Reading }
 import ./run { Run }
 
@@ -132,3 +133,5 @@ internal spec fn Prediction.agrees_within(self, tolerance: F64) -> Bool {
 internal spec fn Predictor.agreed_for(self) -> Int { @run?.agreed_for else 0 }
 
 internal spec fn Predictor.latest(self) -> Reading? { @run?.latest }
+
+internal spec fn Predictor.pace(self) -> Pace { @run?.pace else Pace.new() }
