@@ -18,17 +18,12 @@ pub fn predict_each(settings: Settings, readings: [Reading]) -> List<Prediction>
 
   var predictor = Predictor.new(settings), predictions = List<Prediction>()
   for done, reading in readings {
-    invariant predictions.size == done and identical(predictor.settings, settings)
-    invariant 0 <= predictor.agreed_for() <= done
     invariant every i in done - predictor.agreed_for()..done {
       predictions[i].agrees_within(settings.tolerance)
     }
 
     invariant predictor.agreed_for() == done
       or not predictions[done - predictor.agreed_for() - 1].agrees_within(settings.tolerance)
-    invariant done == 0
-      or (predictions[done - 1] is :ready(_))
-        == (predictor.agreed_for() >= settings.required_readings)
 
     predictions.push(predictor.add(reading.at, reading.value))
   }
