@@ -10,11 +10,12 @@ const forgiven_miss = 0.75
 const disturbed_sum = 12.0
 
 // Returns how far a reading lies above the curve, or below it if negative. `before` is the solution
-// without the reading, and `after` is the one with it. Going by the error that the reading added
+// without the reading, and `after` is the one with it. The geometric mean of the two residuals
 // allows for how loosely the earlier readings had pinned the curve down.
 pub fn miss(before: Solution, after: Solution, seconds: F64, value: F64) -> F64 {
-  added_error = after.closest().error - before.closest().error - after.error_blur()
-  max(added_error, 0.0).sqrt().copysign(value - before.closest().value_at(seconds))
+  unforeseen = value - before.closest().value_at(seconds)
+  remaining = value - after.closest().value_at(seconds)
+  max(unforeseen * remaining, 0.0).sqrt().copysign(unforeseen)
 }
 
 pub type Verdict = on_curve | stray | disturbed

@@ -1,4 +1,4 @@
-import settling { Predictor }
+import settling { Predictor, Settings }
 import ./series { decay, feed, measured, predictions_for, thermometer, warming }
 
 // The probe is moved to another bath at second 100.
@@ -79,4 +79,14 @@ test "noise alone doesn't restart a curve or a straight line" {
   var predictor = Predictor.new(thermometer)
   _ = feed(edit predictor, measured(values, 1, noise: each(0.0, 0.02, 0.5)))
   expect predictor.started_at() == 0s
+}
+
+test "a jump is noticed even if it's tiny beside the distance that the readings have come" {
+  var predictor = Predictor.new(Settings { tolerance: 0.2, resolution: 0.0 })
+  values = List.filled_by(1503, second => decay(0.0, 5000.0, 600.0, second))
+  _ = feed(edit predictor, values[..1500])
+  expect predictor.prediction() is :ready(_) and predictor.started_at() == 0s
+
+  _ = feed(edit predictor, values[1500..].map(value => value + 0.3), 1500s)
+  expect predictor.started_at() == 1502s
 }
