@@ -12,3 +12,13 @@
 4. When I disturb the process, the old answer is withdrawn and the prediction starts again.
 5. The range that I'm given holds the predicted value and what every plausible fit predicts, and it very rarely misses the true final value of a decay curve.
 6. A reading that's refused changes nothing.
+
+## Other rules that a user would notice
+- A limit takes at least four readings to show. Until then, and just after a restart, the prediction is "no visible limit".
+- A reading that's far off the curve is left out of the fits. The prediction for that reading is "no visible limit", and the count of agreeing readings starts again.
+- Three such readings in a row on one side cause a restart, and so does a longer run of smaller misses. The reading that settles it is the first of the new run. Until a gentle disturbance is noticed, the old answer can stay ready.
+- Misses are measured against the recent noise, which is taken to be at least the resolution and a tenth of the tolerance.
+- An accelerating series follows no curve, so it may restart from time to time.
+- If all of the movement came between the first two readings, it could be a glitch, so it shows no limit. From the 16th reading that causes a restart, and the rest is judged as a series of its own.
+- Being ready doesn't latch. If the range widens past the tolerance, the prediction goes back to tentative.
+- Two readings can't have the same time. After `restart()`, time may begin anywhere.
