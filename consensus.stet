@@ -58,7 +58,10 @@ pub fn Consensus.of(solution: Solution, origin: F64, resolution: F64) -> Consens
   })
 
   may_be_straight = min(solution.line.error, solution.slowest().error) <= max_error
-  max_level_error = max(noise_bound(solution, solution.line, freedom(solution)), by_rounding)
+
+  // The noise is judged from the closest fit. A straight line that fits badly would overstate it,
+  // and a series that has plainly moved could then pass for level.
+  max_level_error = max(noise_bound(solution, solution.closest(), freedom(solution)), by_rounding)
   max_jump_error = by_noise + resolution * resolution
   Consensus {
     candidates,

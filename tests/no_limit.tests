@@ -1,5 +1,5 @@
-import settling { Settings }
-import ./series { decay, measured, predictions_for, thermometer }
+import settling { Predictor, Settings }
+import ./series { decay, measured, predictions_for, rounded, thermometer }
 
 type Shape = straight | square | fifth_power | growing | doubling
 
@@ -55,4 +55,14 @@ test "a series that's level after its first reading is judged as a level one" {
 test "a curve that's over within a few readings still has a limit" {
   values = measured(List.filled_by(20, second => decay(20.0, 37.0, 0.5, second)), each(0..3))
   expect predictions_for(values)[19] is :ready(estimate) and estimate.value.is_near(37.0, 0.05)
+}
+
+// The four readings after the pause round to one value, so a fast curve fits them exactly.
+test "a pause in the readings doesn't make a straight line look settled" {
+  (slope, resolution) = each((0.01, 0.1), (-0.003, 0.1), (0.001, 0.01))
+  var predictor = Predictor.new(Settings { tolerance: 0.2, resolution, slowest: each(10s, 2m) })
+  for second in [0, 100, 101, 102, 103, 104, 105, 106] {
+    value = rounded(20.0 + slope * F64(second), resolution)
+    expect predictor.add(1s * second, value) is :no_visible_limit
+  }
 }

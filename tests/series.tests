@@ -11,6 +11,9 @@ pub fn decay(from: F64, to: F64, time_constant: F64, second: Int) -> F64 {
 // A probe that goes from a room into a warm bath.
 pub fn warming(second: Int) -> F64 { decay(20.0, 37.0, 30.0, second) }
 
+// What a sensor without noise shows of a true value.
+pub fn rounded(value: F64, resolution: F64) -> F64 { (value / resolution).round() * resolution }
+
 // What the thermometer shows of each true value, with its noise and its rounding.
 pub fn measured(values: [F64], seed: Int, noise: F64 = 0.02) -> List<F64> {
   var rng = random.new(seed)
