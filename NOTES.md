@@ -2,6 +2,7 @@
 
 ## Open questions about the spec
 - **Is a level series "straight"?** A probe that's already at the right temperature draws a straight line too. A sloping line has no visible limit. A level one has none at first, and gets one once it has been level for so long that even the slowest curve couldn't move it by more than the tolerance.
+- **What about a slope that's too faint to show?** Its readings can be the very same as a level series's, so it gets the same answers, and can be ready, until the slope shows. Rule 2 can't hold for it unless a level series never gets a limit. Rule 7 says how faint it has to be.
 - **What is "within tolerance"?** The whole range, from its low end to its high end, is no wider than the tolerance. That's the stricter reading: the other allows the tolerance on each side.
 - **What is "close"?** Within the same tolerance of the final value.
 
@@ -12,6 +13,7 @@
 4. When I disturb the process, the old answer is withdrawn and the prediction starts again.
 5. The range that I'm given holds the predicted value and what every plausible fit predicts, and it very rarely misses the true final value of a decay curve.
 6. A reading that's refused changes nothing.
+7. A slope only passes for level while the rounding or the noise hides it, and, rare chance aside, only if it's too slow to cover my tolerance within `slowest`.
 
 ## Other rules that a user would notice
 - A limit takes at least four readings to show. Until then, and just after a restart, the prediction is "no visible limit".

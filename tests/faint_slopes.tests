@@ -1,0 +1,97 @@
+// A level series gets a limit in the end, so a slope that the readings can't tell from level gets
+// one too. These tests say how faint it has to be, and that the answer is withdrawn once it shows.
+// They lower `slowest`, since that's what lets a level series be believed within a few readings.
+import random
+import settling { Predictor, Settings }
+import ./series { measured, predictions_for, rounded, thermometer }
+
+const hasty = Settings { ..thermometer, slowest: 2m }
+
+fn shown(count: Int, height: fn(F64) -> F64) -> List<F64> {
+  List.filled_by(count, second => (20.0 + height(F64(second))).round_to(2))
+}
+
+test "a line whose slope shows in its rounded readings has no limit, though the fits agree" {
+  slope = each(0.0005, 0.001, -0.001)
+  predictions = predictions_for(shown(300, t => slope * t), hasty)
+  expect predictions.all(prediction => prediction is :no_visible_limit)
+}
+
+test "a fainter line passes for level, until it has moved by two steps of the sensor" {
+  values = shown(600, t => 0.0001 * t)
+  predictions = predictions_for(values, hasty)
+  expect values[..50] == List.filled(50, 20.0) and predictions[24] is :ready(_)
+
+  expect values[152] == 20.02
+  expect predictions[152..].all(prediction => prediction is :no_visible_limit)
+}
+
+test "so does a series that accelerates from a faint start" {
+  values = shown(600, t => 0.01 * (t / 100.0).exp())
+  predictions = predictions_for(values, hasty)
+  expect values[..41] == List.filled(41, 20.01) and predictions[24] is :ready(_)
+
+  expect values[92] == 20.03
+  expect predictions[92..].all(prediction => prediction is :no_visible_limit)
+}
+
+test "a faint line with noise has no limit once it has moved well past that noise" {
+  slope = each(0.0005, -0.001)
+  values = List.filled_by(300, second => 20.0 + slope * F64(second))
+  predictions = predictions_for(measured(values, each(0..4), noise: 0.02), hasty)
+
+  shows_at = (4.0 * 0.02 / slope.abs()).to_int_clamped()
+  expect predictions[shows_at..].all(prediction => prediction is :no_visible_limit)
+}
+
+type Shape = straight | square | growing
+
+// Each of these has a slope of 1 at some time in its first minute.
+fn Shape.height(self, t: F64) -> F64 {
+  match self {
+    :straight => t
+    :square => t * t / 100.0
+    :growing => 40.0 * (t / 40.0).expm1()
+  }
+}
+
+// Returns a number whose logarithm is spread evenly.
+fn spread(edit rng: random.Rng, least: F64, most: F64) -> F64 {
+  least * (most / least).pow(rng.float())
+}
+
+// The seeds are fixed, since any noise is bound to mislead the fits once in a while.
+test "a series only passes for level if it's too slow to cover the tolerance within `slowest`" {
+  set_time_limit(120s)
+  shape = each(Shape.all)
+  is_noisy = each(false, true)
+  var rng = random.new(2027), fastest_passed = 0.0
+  for _ in 0..50 {
+    slowest = spread(edit rng, 2.0, 300.0)
+    resolution = spread(edit rng, 0.002, 0.1)
+    noise = if is_noisy { spread(edit rng, 0.002, 0.1) } else { 0.0 }
+    slope = spread(edit rng, 0.2, 5.0) * 0.2 / slowest * if rng.chance(0.5) { 1.0 } else { -1.0 }
+    start = 20.0 + rng.float()
+    var predictor = Predictor.new(Settings {
+      tolerance: 0.2,
+      resolution,
+      slowest: 1s * slowest.ceil().to_int_clamped(),
+    })
+
+    var at = 0s
+    for _ in 0..80 {
+      t = at.float_seconds()
+      value = rounded(start + slope * shape.height(t) + noise * rng.normal(), resolution)
+      if predictor.add(at, value) is not :no_visible_limit {
+        since = predictor.started_at()?.float_seconds() else panic("it has readings")
+        speed = (slope * (shape.height(t) - shape.height(since))).abs() / (t - since)
+        fastest_passed = max(fastest_passed, speed * predictor.settings.slowest.float_seconds())
+      }
+
+      at += if rng.chance(0.02) { 20s } else { 1ms * rng.between(200, 1800) }
+    }
+  }
+
+  // The lower bound shows that some of these series did pass.
+  expect 0.04 < fastest_passed < 0.2
+}
