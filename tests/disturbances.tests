@@ -1,5 +1,5 @@
 import settling { Predictor, Settings }
-import ./series { decay, feed, measured, predictions_for, thermometer, warming }
+import ./series { decay, feed, measured, predictions_for, rounded, thermometer, warming }
 
 // The probe is moved to another bath at second 100.
 fn moved_to(final_value: F64, seed: Int) -> List<F64> {
@@ -89,4 +89,42 @@ test "a jump is noticed even if it's tiny beside the distance that the readings 
 
   _ = feed(edit predictor, values[1500..].map(value => value + 0.3), 1500s)
   expect predictor.started_at() == 1502s
+}
+
+const coarse = Settings { tolerance: 2.0, resolution: 1.0 }
+
+// Its readings stay on one value for a long time, so their jitter shows no noise at all.
+fn in_whole_degrees(second: Int) -> F64 { rounded(decay(20.0, 75.0, 30.0, second), 1.0) }
+
+test "a coarse sensor's steps don't restart a curve, or interrupt its answer" {
+  var predictor = Predictor.new(coarse)
+  predictions = feed(edit predictor, List.filled_by(400, in_whole_degrees))
+
+  expect predictor.started_at() == 0s
+  expect predictions[126..].all(p => p is :ready(estimate) and estimate.value.is_near(75.0, 0.5))
+}
+
+// Shifts the readings from second `from` on, and returns the second at which the last run started.
+fn start_after_shift(values: [F64], from: Int, shift: F64, settings: Settings) -> Int {
+  var predictor = Predictor.new(settings)
+  _ = feed(edit predictor, values[..from] + values[from..].map(value => value + shift))
+  predictor.started_at()?.seconds() else panic("it has readings")
+}
+
+test "the noise is taken to be at least the resolution" {
+  values = List.filled_by(340, in_whole_degrees)
+  direction = each(1.0, -1.0)
+  expect start_after_shift(values, 300, direction * 1.0, coarse) == 0
+  expect 305 < start_after_shift(values, 300, direction * 2.0, coarse) <= 312
+  expect start_after_shift(values, 300, direction * 6.0, coarse) == 302
+}
+
+test "the noise is taken to be at least a tenth of the tolerance" {
+  exact = Settings { tolerance: 0.2, resolution: 0.0 }
+  values = List.filled_by(200, warming)
+  direction = each(1.0, -1.0)
+  expect start_after_shift(values, 100, direction * 0.01, exact) == 0
+  expect start_after_shift(values, 100, direction * 0.03, exact) == 0
+  expect 103 < start_after_shift(values, 100, direction * 0.06, exact) <= 108
+  expect start_after_shift(values, 100, direction * 0.12, exact) == 102
 }
