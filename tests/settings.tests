@@ -1,0 +1,62 @@
+// The defaults and the limits that README.md promises.
+import settling {
+  BadReading, Predictor, ReadingCount, Resolution, Settings, TimeConstant, Tolerance,
+}
+import ./series { decay, predictions_for, thermometer }
+
+const exact = Settings { tolerance: 0.2, resolution: 0.0 }
+
+test "the defaults are five readings and an hour" {
+  expect exact.required_readings == 5 and exact.slowest == 1h
+}
+
+test "a curve has a limit if it's just faster than `slowest`, and none if it's just slower" {
+  (settings, slowest) = each((exact, 3600.0), (Settings { ..exact, slowest: 2m }, 120.0))
+  faster = List.filled_by(300, second => decay(20.0, 37.0, 0.99 * slowest, second))
+  slower = List.filled_by(300, second => decay(20.0, 37.0, 1.01 * slowest, second))
+
+  expect predictions_for(faster, settings)[299] is :ready(estimate)
+    and estimate.value.is_near(37.0, 0.1)
+  expect predictions_for(slower, settings).all(prediction => prediction is :no_visible_limit)
+}
+
+test "by default, a thermometer that's level from the start is believed after about ten minutes" {
+  predictions = predictions_for(List.filled(660, 20.0))
+  expect predictions[..600].all(prediction => prediction is :no_visible_limit)
+  expect predictions[659] is :ready(_)
+}
+
+test "a setting that's out of range can't be made" {
+  expect [0.0, 9e-101, 1.1e100, -0.2, F64.nan()].all(x => Tolerance.of(x) is none)
+  expect [1e-100, 1e100].all(x => Tolerance.of(x) is not none)
+
+  expect [-0.01, 1.1e100, F64.nan()].all(x => Resolution.of(x) is none)
+  expect [0.0, 1e100].all(x => Resolution.of(x) is not none)
+
+  expect ReadingCount.of(0) is none and ReadingCount.of(1) is not none
+  expect TimeConstant.of(0s) is none and TimeConstant.of(1us) is not none
+}
+
+test "a value can be as large as 1e100, and no larger" {
+  var predictor = Predictor.new(thermometer)
+  sign = each(1.0, -1.0)
+  expect predictor.add(0s, sign * 1.000_000_001e100) fails :too_large
+  expect predictor.add(0s, sign * 1e100) succeeds
+}
+
+test "readings can span all of a Duration's range" {
+  gap = 1us * (1 << 56)
+  var predictor = Predictor.new(Settings { ..exact, slowest: gap * 16 })
+  for step in 0..=32 {
+    _ = predictor.add(gap * (step - 16), decay(20.0, 37.0, 10.0, step))
+  }
+
+  expect predictor.started_at() == gap * -16
+  expect predictor.prediction() is :ready(estimate) and estimate.value.is_near(37.0, 0.001)
+}
+
+test "a refusal says what was wrong" {
+  expect "{BadReading.not_finite}" == "the reading isn't a finite number"
+  expect "{BadReading.too_large}".ends_with("largest_value, which is 1e100")
+  expect "{BadReading.out_of_order}" == "the reading isn't later than the one before it"
+}
