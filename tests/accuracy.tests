@@ -1,6 +1,6 @@
 import random
 import settling { Predictor, Settings, largest_value }
-import ./series { decay, measured, predictions_for }
+import ./series { decay, measured, predictions_for, rounded }
 
 // The seeds are fixed, since any noise is bound to mislead the fits once in a while.
 test "on random curves, a ready answer is right and a range rarely misses" {
@@ -24,6 +24,46 @@ test "on random curves, a ready answer is right and a range rarely misses" {
   }
 
   expect ranges > 6000 and misses * 1000 <= ranges
+}
+
+// Rounding alone leaves nothing to chance, so here no range may miss.
+test "without noise, every range holds the true value, however coarse the sensor" (seed: u64) {
+  var rng = random.new(seed)
+  final_value = 100.0 * rng.float()
+  rise = 10.0.pow(3.0 * rng.float() - 1.0) * if rng.chance(0.5) { 1.0 } else { -1.0 }
+  time_constant = 0.5 + 15.0 * rng.float()
+  resolution = 0.2 * 10.0.pow(-2.0 * rng.float())
+  slowest = 1s * rng.between(20, 200)
+  var predictor = Predictor.new(Settings { tolerance: 0.2, resolution, slowest }), at = 0s
+  for _ in 0..40 {
+    value = final_value - rise * (-at.float_seconds() / time_constant).exp()
+    prediction = predictor.add(at, rounded(value, resolution))
+    expect prediction.estimate() is not some(estimate)
+      or estimate.low <= final_value <= estimate.high
+
+    at += if rng.chance(0.05) { 1m } else { 1ms * rng.between(1, 2000) }
+  }
+}
+
+test "the range holds the true value even if every reading is off by almost half a step" {
+  final_value = each(36.501, 37.499)
+  values = List.filled_by(400, second => rounded(decay(37.0, final_value, 2.0, second), 1.0))
+  predictions = predictions_for(values, Settings { tolerance: 2.0, resolution: 1.0, slowest: 5s })
+
+  expect values.all(value => value == 37.0) and predictions[399] is :ready(_)
+  expect predictions
+    .filter_map(prediction => prediction.estimate())
+    .all(estimate => estimate.low <= final_value <= estimate.high)
+}
+
+// Every residual is then smooth, which would otherwise make them count for almost nothing.
+test "a flaw in the curve's shape that's far below the tolerance doesn't hold back the answer" {
+  values = List.filled_by(100, second => {
+    decay(20.0, 37.0, 30.0, second) + 0.002 * (F64(second) / 10.0).sin()
+  })
+
+  predictions = predictions_for(values, Settings { tolerance: 0.2, resolution: 0.0 })
+  expect predictions[70..].all(p => p is :ready(estimate) and estimate.value.is_near(37.0, 0.05))
 }
 
 test "the unit of the readings makes no difference" {
