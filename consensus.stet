@@ -27,8 +27,14 @@ pub data Estimate {
 
 pub fn Estimate.width(self) -> F64 { @high - @low }
 
+// These two allow for a NaN, since it's only tested that an estimate never has one.
+pub spec fn Estimate.has_range(self) -> Bool { not (@high - @low).is_nan() }
+
+pub spec fn Estimate.holds_its_value(self) -> Bool { @value.is_nan() or @low <= @value <= @high }
+
 // A plausible fit, and how far its final value could move before it stopped being plausible.
 type Candidate { fit: Fit, value: F64, low: F64, high: F64, weight: F64 }
+  claim not @high < @low
 
 pub type Consensus {
   candidates: List<Candidate>,
@@ -105,7 +111,9 @@ fn likelihood(excess_error: F64, max_excess: F64) -> F64 {
 
 // Returns the prediction as of `seconds` after the first reading, or none if no limit is visible.
 pub fn Consensus.estimate(self, seconds: F64, tolerance: F64) -> Estimate? {
-  claim if result is some(estimate) and estimate.width() <= tolerance { @is_inside(estimate) }
+  claim if result is some(estimate) and estimate.has_range() {
+    @is_inside(estimate) and estimate.holds_its_value()
+  }
 
   if @is_only_a_jump or (@may_be_straight and @is_sloping) { return none }
 

@@ -43,7 +43,9 @@ pub fn Run.add(edit self, reading: Reading, settings: Settings) -> Bool {
       0
     }
 
-  claim if @agreed_for > 0 { @has_fits_inside_estimate(settings) }
+  claim if @estimate is some(estimate) and estimate.has_range() {
+    @has_fits_inside_estimate(settings) and estimate.holds_its_value()
+  }
 
   verdict = @fit_unless_off_curve(reading, settings)
   @noise.add(reading)

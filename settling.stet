@@ -87,8 +87,10 @@ pub fn Predictor.add(edit self, at: Duration, value: F64) -> Prediction fails Ba
     (result is :ready(_)) == (@agreed_for() >= @settings.required_readings)
   }
 
-  claim if succeeds and result.agrees_within(@settings.tolerance) {
-    @run is some(run)
+  // A range holds the predicted value, and all that the plausible fits predict.
+  claim if succeeds and result.estimate() is some(estimate) and estimate.has_range() {
+    estimate.holds_its_value()
+      and @run is some(run)
       and identical(result.estimate(), run.estimate)
       and run.has_fits_inside_estimate(@settings)
   }
