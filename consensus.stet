@@ -115,6 +115,9 @@ pub fn Consensus.estimate(self, seconds: F64, tolerance: F64) -> Estimate? {
     @is_inside(estimate) and estimate.holds_its_value()
   }
 
+  claim if result is some(estimate) { @allows(estimate, tolerance) }
+  claim if not @may_be_straight and not @is_only_a_jump { result is not none }
+
   if @is_only_a_jump or (@may_be_straight and @is_sloping) { return none }
 
   low = @candidates.map(candidate => candidate.low).min() else panic("the best fit is plausible")
@@ -137,6 +140,11 @@ pub spec fn Consensus.is_inside(self, estimate: Estimate) -> Bool {
   @candidates.size > 0 and every candidate in @candidates {
     estimate.low <= candidate.low and candidate.high <= estimate.high
   }
+}
+
+// Readings that may be straight only get an estimate if they may be level too, and the fits agree.
+pub spec fn Consensus.allows(self, estimate: Estimate, tolerance: F64) -> Bool {
+  not @may_be_straight or not (@is_sloping or estimate.high - estimate.low > tolerance)
 }
 
 fn Consensus.weighted_mean(self, quantity: fn(Candidate) -> F64) -> F64 {

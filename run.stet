@@ -47,6 +47,8 @@ pub fn Run.add(edit self, reading: Reading, settings: Settings) -> Bool {
     @has_fits_inside_estimate(settings) and estimate.holds_its_value()
   }
 
+  claim if @estimate is not none { @is_curved_or_level(settings) }
+
   verdict = @fit_unless_off_curve(reading, settings)
   @noise.add(reading)
   @pace.add(reading.rate_since(@latest))
@@ -71,6 +73,12 @@ pub spec fn Run.has_fits_inside_estimate(self, settings: Settings) -> Bool {
   @estimate is some(estimate)
     and @consensus(settings) is some(consensus)
     and consensus.is_inside(estimate)
+}
+
+pub spec fn Run.is_curved_or_level(self, settings: Settings) -> Bool {
+  @estimate is some(estimate)
+    and @consensus(settings) is some(consensus)
+    and consensus.allows(estimate, settings.tolerance)
 }
 
 // Tries the reading on a copy of the bank, and keeps the copy if the reading belongs to the curve.

@@ -95,6 +95,11 @@ pub fn Predictor.add(edit self, at: Duration, value: F64) -> Prediction fails Ba
       and run.has_fits_inside_estimate(@settings)
   }
 
+  // While a straight line is plausible, only a series that passes for level has a limit.
+  claim if succeeds and result is not :no_visible_limit {
+    @run is some(run) and run.is_curved_or_level(@settings)
+  }
+
   if not value.is_finite() { fail :not_finite }
   if value.abs() > largest_value { fail :too_large }
   if @run is some(run) and at <= run.latest.at { fail :out_of_order }
