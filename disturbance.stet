@@ -21,12 +21,14 @@ pub fn miss(before: Solution, after: Solution, seconds: F64, value: F64) -> F64 
 pub type Verdict = on_curve | stray | disturbed
 
 // This is a two-sided cumulative sum (CUSUM) test.
-pub type Watch { above: F64, below: F64 }
+pub type Watch { pub readonly above: F64, pub readonly below: F64 }
 
 pub fn Watch.new() -> Watch { Watch { above: 0.0, below: 0.0 } }
 
 // Takes a reading's miss, in standard deviations of the noise.
 pub fn Watch.judge(edit self, deviations: F64) -> Verdict {
+  claim if deviations.abs() > 5.0 { result is not :on_curve }
+
   // One wild reading mustn't be enough for a restart.
   counted = deviations.clamp(-stray_miss, stray_miss)
   @above = max(@above + counted - forgiven_miss, 0.0)

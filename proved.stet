@@ -1,6 +1,7 @@
 // This file is only here for its proofs, of the rules that span many readings. It has no
 // "pub module" line, so the package's users can't import it.
 
+import ./disturbance { Verdict, Watch }
 import ./reading { Reading }
 import ./settling { Prediction, Predictor, Settings }
 
@@ -87,4 +88,22 @@ pub fn ever_shows_limit(settings: Settings, readings: [Reading], is_rising: Bool
   }
 
   false
+}
+
+// Three strays in a row on one side are a disturbance, whatever came before them.
+pub fn verdict_after(earlier: [F64], strays: [F64; 3]) -> Verdict {
+  spec are_numbers = every miss in earlier { not miss.is_nan() }
+  claim if are_numbers and every miss in strays { miss > 5.0 } { result is :disturbed }
+  claim if are_numbers and every miss in strays { miss < -5.0 } { result is :disturbed }
+
+  var watch = Watch.new()
+  for miss in earlier {
+    invariant if are_numbers { watch.above >= 0.0 and watch.below >= 0.0 }
+
+    _ = watch.judge(miss)
+  }
+
+  _ = watch.judge(strays[0])
+  _ = watch.judge(strays[1])
+  watch.judge(strays[2])
 }

@@ -3,6 +3,7 @@
 pub module
 
 import ./consensus
+import ./disturbance { Watch }
 import ./pace { Pace }
 import ./reading { Reading }
 import ./run { Run }
@@ -76,6 +77,12 @@ pub fn Predictor.add(edit self, at: Duration, value: F64) -> Prediction fails Ba
   claim if succeeds {
     @started_at() == (old self).started_at()
       or identical(@run, some(Run.new(Reading { at, value }, @settings)))
+  }
+
+  // A reading that's judged to be off the curve withdraws the answer, and a disturbance restarts.
+  claim if succeeds and Watch.judge returned :stray { result is :no_visible_limit }
+  claim if succeeds and Watch.judge returned :disturbed {
+    result is :no_visible_limit and @started_at() == at
   }
 
   claim if succeeds {
