@@ -1,3 +1,4 @@
+import random
 import settling { Predictor, Settings }
 import ./series { decay, feed, measured, predictions_for, rounded, thermometer, warming }
 
@@ -24,6 +25,32 @@ test "moving the probe withdraws the answer, and leads to the new one" {
   expect predictions[100] is :ready(before) and before.value.is_near(37.0, 0.1)
   expect predictions[112] is not :ready(_)
   expect predictions[259] is :ready(after) and after.value.is_near(final_value, 0.1)
+}
+
+// The seeds are fixed, since any noise is bound to mislead the fits once in a while.
+test "wherever and whenever the probe is moved, no ready answer is wrong for long" {
+  set_time_limit(120s)
+  var rng = random.new(2027)
+  for seed in 0..30 {
+    time_constant = 3.0 + 17.0 * rng.float()
+    moved_at = rng.between(10, 100)
+    from = decay(20.0, 37.0, time_constant, moved_at)
+    to = 37.0 + 30.0.pow(rng.float()) * if rng.chance(0.5) { 1.0 } else { -1.0 }
+    values = List.filled_by(moved_at + 120, second => {
+      if second < moved_at {
+        decay(20.0, 37.0, time_constant, second)
+      } else {
+        decay(from, to, time_constant, second - moved_at)
+      }
+    })
+
+    predictions = predictions_for(measured(values, seed), Settings { ..thermometer, slowest: 2m })
+    expect predictions[moved_at + 10..].all(
+      p => p is not :ready(estimate) or estimate.value.is_near(to, 0.2)
+    )
+
+    expect predictions[moved_at + 119] is :ready(_)
+  }
 }
 
 test "after a disturbance it behaves as a new predictor does" {
@@ -55,6 +82,29 @@ test "a lone spike is left out of the fits, and the agreement has to be earned a
   expect predictions[79] is :ready(_) and predictions[80] is :no_visible_limit
   expect predictions[81..85].all(prediction => prediction is :tentative(_))
   expect predictions[85] is :ready(estimate) and estimate.value.is_near(37.0, 0.1)
+}
+
+test "spikes on alternate sides aren't a disturbance" {
+  var values = measured(List.filled_by(100, warming), 1), predictor = Predictor.new(thermometer)
+  for second in 80..84 {
+    values[second] = if second % 2 == 0 { 85.0 } else { -127.0 }
+  }
+
+  predictions = feed(edit predictor, values)
+
+  expect predictor.started_at() == 0s
+  expect predictions[80..84].all(prediction => prediction is :no_visible_limit)
+  expect predictions[88] is :ready(estimate) and estimate.value.is_near(37.0, 0.1)
+}
+
+test "a sensor that gets much noisier is trusted again, and doesn't stall the answer" {
+  var predictor = Predictor.new(thermometer)
+  values = List.filled_by(300, second => {
+    warming(second) + if second < 100 { 0.0 } else if second % 2 == 0 { 0.15 } else { -0.15 }
+  })
+
+  expect feed(edit predictor, values)[299] is :ready(estimate) and estimate.value.is_near(37.0, 0.1)
+  expect predictor.started_at() == 0s
 }
 
 test "the readings may begin before the probe is dipped" {
