@@ -11,10 +11,11 @@ spec fn has_agreed(predictions: [Prediction], last: Int, settings: Settings) -> 
   first >= 0 and every i in first..last + 1 { predictions[i].agrees_within(settings.tolerance) }
 }
 
-// A prediction is ready exactly when the fits have agreed for long enough.
+// Every prediction is ready exactly when the fits have agreed for long enough.
 pub fn predict_each(settings: Settings, readings: [Reading]) -> List<Prediction> {
-  claim if succeeds and result.size > 0 {
-    (result[result.size - 1] is :ready(_)) == has_agreed(result, result.size - 1, settings)
+  claim if succeeds { result.size == readings.size }
+  claim if succeeds {
+    every i in 0..result.size { (result[i] is :ready(_)) == has_agreed(result, i, settings) }
   }
 
   var predictor = Predictor.new(settings), predictions = List<Prediction>()
@@ -26,10 +27,30 @@ pub fn predict_each(settings: Settings, readings: [Reading]) -> List<Prediction>
     invariant predictor.agreed_for() == done
       or not predictions[done - predictor.agreed_for() - 1].agrees_within(settings.tolerance)
 
+    invariant every i in 0..done {
+      (predictions[i] is :ready(_)) == has_agreed(predictions, i, settings)
+    }
+
     predictions.push(predictor.add(reading.at, reading.value))
   }
 
   predictions
+}
+
+// A predictor that restarts by itself is then the same in every way as a new one that was given
+// only that reading. Unlike the claim on `add`, this doesn't rely on `Run.new`, and covers any
+// field that's added to a Predictor later.
+pub fn restarts_afresh(take predictor: Predictor, reading: Reading) -> ProofOnly<Bool> {
+  claim if succeeds { result }
+
+  var fresh = Predictor.new(predictor.settings)
+  started_at = predictor.started_at()
+  prediction = predictor.add(reading.at, reading.value)
+  fresh_prediction = fresh.add(reading.at, reading.value)
+  proof_only(
+    predictor.started_at() == started_at
+      or (identical(predictor, fresh) and identical(prediction, fresh_prediction))
+  )
 }
 
 // The change per second from the reading before this one.
