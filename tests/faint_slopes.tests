@@ -35,6 +35,16 @@ test "so does a series that accelerates from a faint start" {
   expect predictions[92..].all(prediction => prediction is :no_visible_limit)
 }
 
+// With the shorter settings no curve can follow the line, so only the straight fit sees its slope.
+test "however low `slowest` is, a line has no limit once it has moved by three steps" {
+  slowest = each(1us, 1s, 5s, 30s)
+  slope = each(0.0002, -0.001)
+  predictions = predictions_for(shown(300, t => slope * t), Settings { ..hasty, slowest })
+
+  shows_at = (0.03 / slope.abs()).to_int_clamped()
+  expect predictions[shows_at..].all(prediction => prediction is :no_visible_limit)
+}
+
 test "a faint line with noise has no limit once it has moved well past that noise" {
   slope = each(0.0005, -0.001)
   values = List.filled_by(300, second => 20.0 + slope * F64(second))

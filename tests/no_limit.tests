@@ -1,5 +1,5 @@
 import settling { Predictor, Settings }
-import ./series { decay, measured, predictions_for, rounded, thermometer }
+import ./series { decay, feed, measured, predictions_for, rounded, thermometer }
 
 type Shape = straight | square | fifth_power | growing | doubling
 
@@ -50,6 +50,24 @@ test "a series that's level after its first reading is judged as a level one" {
   predictions = predictions_for(values, Settings { ..thermometer, slowest: 2m })
   expect predictions[..20].all(prediction => prediction is :no_visible_limit)
   expect predictions[140] is :ready(estimate) and estimate.value.is_near(37.0, 0.02)
+}
+
+test "a run that's only a jump restarts on its 16th reading, even if the second is a step short" {
+  var predictor = Predictor.new(thermometer)
+  predictions = feed(edit predictor, [20.0, each(37.0, 36.99)] + List.filled(30, 37.0))
+  expect predictions.all(prediction => prediction is :no_visible_limit)
+  expect predictor.started_at() == 15s
+}
+
+test "a second reading that's a few steps short shows a curve, and goes on showing it" {
+  predictions = predictions_for([20.0, 36.97] + List.filled(100, 37.0))
+  expect predictions[20..].all(p => p is :ready(estimate) and estimate.value.is_near(37.0, 0.01))
+}
+
+test "an exactly level series has a limit from its fourth reading" {
+  predictions = predictions_for(List.filled(4, 21.5), Settings { tolerance: 0.2, resolution: 0.0 })
+  expect predictions[..3].all(prediction => prediction is :no_visible_limit)
+  expect predictions[3] is :tentative(estimate) and estimate.value == 21.5
 }
 
 test "a curve that's over within a few readings still has a limit" {
