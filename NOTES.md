@@ -13,7 +13,7 @@
 4. When I disturb the process, the old answer is withdrawn and the prediction starts again.
 5. The range that I'm given holds the predicted value and what every plausible fit predicts, and it very rarely misses the true final value of a decay curve.
 6. A reading that's refused changes nothing.
-7. A slope only passes for level while the rounding or the noise hides it, and, rare chance aside, only if it's too slow to cover my tolerance within `slowest`.
+7. A slope only passes for level while the readings are too few, too coarse or too noisy to show it, and, rare chance aside, only if it's too slow to cover my tolerance within `slowest`.
 
 ## Other rules that a user would notice
 - A limit takes at least four readings to show. Until then, and just after a restart, the prediction is "no visible limit".
