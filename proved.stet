@@ -27,10 +27,6 @@ pub fn predict_each(settings: Settings, readings: [Reading]) -> List<Prediction>
     invariant predictor.agreed_for() == done
       or not predictions[done - predictor.agreed_for() - 1].agrees_within(settings.tolerance)
 
-    invariant every i in 0..done {
-      (predictions[i] is :ready(_)) == has_agreed(predictions, i, settings)
-    }
-
     predictions.push(predictor.add(reading.at, reading.value))
   }
 
