@@ -3,7 +3,7 @@
 // They lower `slowest`, since that's what lets a level series be believed within a few readings.
 import random
 import settling { Predictor, Settings }
-import ./series { measured, predictions_for, rounded, thermometer }
+import ./series { measured, predictions_for, rounded, spread, thermometer }
 
 const hasty = Settings { ..thermometer, slowest: 2m }
 
@@ -63,11 +63,6 @@ fn Shape.height(self, t: F64) -> F64 {
     :square => t * t / 100.0
     :growing => 40.0 * (t / 40.0).expm1()
   }
-}
-
-// Returns a number whose logarithm is spread evenly.
-fn spread(edit rng: random.Rng, least: F64, most: F64) -> F64 {
-  least * (most / least).pow(rng.float())
 }
 
 // The seeds are fixed, since any noise is bound to mislead the fits once in a while.

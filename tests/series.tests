@@ -20,6 +20,11 @@ pub fn measured(values: [F64], seed: Int, noise: F64 = 0.02) -> List<F64> {
   values.map(value => (value + noise * rng.normal()).round_to(2))
 }
 
+// Returns a number whose logarithm is spread evenly.
+pub fn spread(edit rng: random.Rng, least: F64, most: F64) -> F64 {
+  least * (most / least).pow(rng.float())
+}
+
 // Adds a value each second, and returns the prediction after each.
 pub fn feed(edit predictor: Predictor, values: [F64], from: Duration = 0s) -> List<Prediction> {
   List.filled_by(values.size, index => predictor.add(from + 1s * index, values[index]))

@@ -1,7 +1,8 @@
 // A spike gets into the fits if it's small, or if it comes before the noise is known. These tests
 // say that it still can't be all that an answer rests on.
+import random
 import settling { Predictor, Settings }
-import ./series { rounded }
+import ./series { measured, predictions_for, rounded, spread, thermometer }
 
 // For their first seconds, this line and this slow probe give the same readings.
 test "a spike in the second reading doesn't make a line or a slow curve look settled" {
@@ -14,4 +15,40 @@ test "a spike in the second reading doesn't make a line or a slow curve look set
     expect predictor.add(at, if index == 1 { 22.0 } else { rounded(value, 0.1) })
       is :no_visible_limit
   }
+}
+
+// The seeds are fixed, since any noise is bound to mislead the fits once in a while.
+test "no spike, early or late, large or small, gives a line a limit or a curve a wrong answer" {
+  set_time_limit(120s)
+  spike_at = each(0, 1, 2, 3, 5, 12)
+  is_straight = each(true, false)
+  var rng = random.new(2027)
+  for _ in 0..16 {
+    resolution = spread(edit rng, 0.005, 0.1)
+    noise = resolution * spread(edit rng, 0.05, 2.0)
+    spike = resolution * spread(edit rng, 3.0, 300.0) * if rng.chance(0.5) { 1.0 } else { -1.0 }
+    rise = spread(edit rng, 1.0, 20.0)
+
+    // It takes this many readings to move by a step, so the spike is all that there is to see.
+    gap = 1800.0 * resolution / rise / spread(edit rng, 30.0, 1000.0)
+
+    var predictor = Predictor.new(Settings { tolerance: 0.2, resolution })
+    for index in 0..160 {
+      seconds = gap * (F64(index) + 0.5 * rng.float())
+      progress = if is_straight { seconds / 1800.0 } else { 1.0 - (-seconds / 1800.0).exp() }
+      error = noise * rng.normal() + if index == spike_at { spike } else { 0.0 }
+      at = Duration.from_float_seconds(seconds) else panic("it's a short time")
+      prediction = predictor.add(at, rounded(20.0 + rise * progress + error, resolution))
+
+      if is_straight { expect prediction is :no_visible_limit }
+      expect prediction is not :ready(estimate) or estimate.value.is_near(20.0 + rise, 0.2)
+    }
+  }
+}
+
+test "a level series with an early spike is still believed in the end" {
+  var values = measured(List.filled(300, 20.0), 1)
+  values[each(1..4)] += each(0.2, -0.5)
+  predictions = predictions_for(values, Settings { ..thermometer, slowest: 1m })
+  expect predictions[299] is :ready(estimate) and estimate.value.is_near(20.0, 0.02)
 }
