@@ -1,14 +1,16 @@
 // Decides which of the bank's fits are plausible, and what they predict together.
 
 import ./bank { Solution }
-import ./fit { Fit }
+import ./fit { Fit, curve_parameters }
+import ./history { History }
 
 // A fit is plausible if it's within this many standard errors of the best. That's more than one
 // look would need, since the fits are looked at after every reading.
 const standard_errors = 4.0
 
-// A curve has a start, a rise and a speed, so it can pass through this many readings exactly.
-const curve_parameters = 3
+// A fit is also plausible if it's within this many sways of the best, so that no one reading can
+// rule it out. One would do for a spike alone, and the rest is for the noise that comes with it.
+const sways_allowed = 3.0
 
 // However smooth the residuals are, they count as this many independent ones. Without a floor, a
 // trivial flaw in the curve's shape would hold back the answer long after the reading had settled.
@@ -49,11 +51,16 @@ pub type Consensus {
 
 // `origin` is the value of the bank's first reading. Returns none if there are too few readings to
 // tell one fit from another.
-pub fn Consensus.of(solution: Solution, origin: F64, resolution: F64) -> Consensus? {
+pub fn Consensus.of(
+  solution: Solution,
+  history: History,
+  origin: F64,
+  resolution: F64,
+) -> Consensus? {
   if solution.reading_count <= curve_parameters { return none }
 
   best = solution.best
-  by_noise = noise_bound(solution, best, independent_residuals(solution))
+  by_noise = noise_bound(solution, history, best, independent_residuals(solution))
   by_rounding = rounding_bound(solution, resolution)
   max_error = max(by_noise, by_rounding)
   candidates = solution.fits_within(max_error).map(fit => {
@@ -67,7 +74,8 @@ pub fn Consensus.of(solution: Solution, origin: F64, resolution: F64) -> Consens
 
   // The noise is judged from the closest fit. A straight line that fits badly would overstate it,
   // and a series that has plainly moved could then pass for level.
-  max_level_error = max(noise_bound(solution, solution.closest(), freedom(solution)), by_rounding)
+  max_level_error =
+    max(noise_bound(solution, history, solution.closest(), freedom(solution)), by_rounding)
   max_jump_error = by_noise + resolution * resolution
   Consensus {
     candidates,
@@ -92,9 +100,10 @@ fn independent_residuals(solution: Solution) -> F64 {
 
 // Returns the largest error that's worse than this fit's by no more than noise would explain. The
 // noise is only known from the residuals, so the factor approximates Student's t distribution.
-fn noise_bound(solution: Solution, fit: Fit, residual_count: F64) -> F64 {
+fn noise_bound(solution: Solution, history: History, fit: Fit, residual_count: F64) -> F64 {
   factor = (standard_errors * standard_errors / (residual_count - 0.5)).exp()
-  max(fit.error, solution.error_blur()) * factor + solution.error_blur()
+  by_residuals = max(fit.error, solution.error_blur()) * factor + solution.error_blur()
+  max(by_residuals, fit.error + sways_allowed * history.sway)
 }
 
 // Returns the error that rounding alone could give the true curve. Rounding needn't average out, as

@@ -5,7 +5,7 @@ import ./bank { Bank }
 fn estimate_of(values: [F64], resolution: F64 = 0.0) -> Estimate? {
   var bank = Bank.new(10m)
   for second in 1..values.size { bank.add(F64(second), values[second] - values[0]) }
-  consensus = try Consensus.of(bank.solve(), values[0], resolution)
+  consensus = try Consensus.of(bank.solve(), History.new(), values[0], resolution)
   consensus.estimate(F64(values.size - 1), 0.1)
 }
 

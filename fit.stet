@@ -3,6 +3,9 @@
 // A curve is start + rise * (1 - exp(-seconds / time_constant)). Once the time constant is fixed,
 // that's a straight line in the bracketed term, so ordinary least squares finds the other two.
 
+// A curve has a start, a rise and a speed, so it can pass through this many readings exactly.
+pub const curve_parameters = 3
+
 // The best curve that has one particular time constant.
 pub data Fit {
   time_constant: F64,  // In seconds.

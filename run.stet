@@ -3,6 +3,7 @@
 import ./bank { Bank, Solution }
 import ./consensus { Consensus, Estimate }
 import ./disturbance { Verdict, Watch }
+import ./history { History }
 import ./noise { Noise }
 import ./pace { Pace }
 import ./reading { Reading }
@@ -21,6 +22,7 @@ pub type Run {
   pub readonly latest: Reading,
   bank: Bank,
   solution: Solution? = none,
+  history: History = History.new(),
   noise: Noise,
   pub readonly pace: Pace = Pace.new(),
   watch: Watch = Watch.new(),
@@ -66,7 +68,7 @@ pub fn Run.add(edit self, reading: Reading, settings: Settings) -> Bool {
 
 fn Run.consensus(self, settings: Settings) -> Consensus? {
   if @pace.is_unrelenting() { return none }
-  Consensus.of(try @solution, @first.value, settings.resolution)
+  Consensus.of(try @solution, @history, @first.value, settings.resolution)
 }
 
 pub spec fn Run.has_fits_inside_estimate(self, settings: Settings) -> Bool {
@@ -95,6 +97,7 @@ fn Run.fit_unless_off_curve(edit self, reading: Reading, settings: Settings) -> 
     if verdict is not :on_curve { return verdict }
   }
 
+  @history.add(@solution, solution)
   @bank = bank
   @solution = solution
   :on_curve
