@@ -84,3 +84,13 @@ test "a pause in the readings doesn't make a straight line look settled" {
     expect predictor.add(1s * second, value) is :no_visible_limit
   }
 }
+
+// The line has moved by three steps, but all except one of the readings are the same.
+test "nor does a burst of readings after the pause" {
+  var predictor = Predictor.new(Settings { tolerance: 0.2, resolution: 0.1, slowest: 10s })
+  _ = predictor.add(0s, 20.0)
+  for index in 0..150 {
+    at = 100s + 100ms * index
+    expect predictor.add(at, rounded(20.0 + 0.003 * at.float_seconds(), 0.1)) is :no_visible_limit
+  }
+}
