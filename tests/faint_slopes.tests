@@ -100,3 +100,44 @@ test "a series only passes for level if it's too slow to cover the tolerance wit
   // The lower bound shows that some of these series did pass.
   expect 0.04 < fastest_passed < 0.2
 }
+
+// A few steps in a few readings could be noise, so this waits for four steps and twenty readings.
+test "however its readings are bunched, a series has no limit once they've moved by four steps" {
+  set_time_limit(120s)
+  shape = each(Shape.all)
+  var rng = random.new(2027), checked = 0
+  for _ in 0..16 {
+    resolution = spread(edit rng, 0.01, 0.1)
+    slope = resolution * spread(edit rng, 0.02, 0.1) * if rng.chance(0.5) { 1.0 } else { -1.0 }
+    start = 20.0 + rng.float()
+    slowest = 1s * spread(edit rng, 2.0, 60.0).to_int_clamped()
+    var predictor = Predictor.new(Settings { tolerance: 0.2, resolution, slowest })
+    var at = 0s, run = List<F64>()
+    for burst_size in [rng.between(1, 4), rng.between(1, 300), rng.between(1, 300)] {
+      gap = 1ms * spread(edit rng, 1.0, 200.0).to_int_clamped()
+      for _ in 0..burst_size {
+        value = rounded(start + slope * shape.height(at.float_seconds()), resolution)
+        prediction = predictor.add(at, value)
+        if predictor.started_at() == at { run.clear() }
+        run.push(value)
+
+        if run.size >= 20 and (value - run[0]).abs() > 3.5 * resolution {
+          expect prediction is :no_visible_limit
+          checked += 1
+        }
+
+        at += gap
+      }
+
+      at += 1s * rng.between(20, 100)
+    }
+  }
+
+  expect checked > 1000
+}
+
+test "a level series that shifts by two steps, and stays there, is believed again" {
+  values = List.filled(30, 20.0) + List.filled(600, each(20.02, 19.98))
+  predictions = predictions_for(values, Settings { ..hasty, slowest: each(5s, 2m) })
+  expect predictions[629] is :ready(estimate) and estimate.value.is_near(values[629], 0.01)
+}
