@@ -74,13 +74,14 @@ pub fn Consensus.of(
 
   // The noise is judged from the closest fit. A straight line that fits badly would overstate it,
   // and a series that has plainly moved could then pass for level.
-  max_level_error =
-    max(noise_bound(solution, history, solution.closest(), freedom(solution)), by_rounding)
+  is_level_with_noise =
+    solution.level_error <= noise_bound(solution, history, solution.closest(), freedom(solution))
+  is_level_with_rounding = solution.level_error <= by_rounding and not history.may_be_moving
   max_jump_error = by_noise + resolution * resolution
   Consensus {
     candidates,
     may_be_straight,
-    is_sloping: solution.level_error > max_level_error,
+    is_sloping: not is_level_with_noise and not is_level_with_rounding,
     is_only_a_jump: not may_be_straight and solution.fastest().error <= max_jump_error,
   }
 }

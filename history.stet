@@ -3,16 +3,32 @@
 import ./bank { Solution }
 import ./fit { curve_parameters }
 
+// Rounding can put the distance between two readings off by one step. This leaves a little more, so
+// that a single step of the sensor never counts as a slope.
+const doubtful_steps = 1.5
+
 pub type History {
   // How much error the fits could save by bending toward any one reading. A spike gets into them if
   // it's small, or if it comes before the noise is known.
   pub readonly sway: F64 = 0.0,
+  // The highest average speed, counted from the first reading, that rounding can't account for.
+  peak_speed: F64 = 0.0,
+  // Whether the readings have moved by more than rounding explains, and may still be keeping up
+  // that speed. This goes by time, so a burst of equal readings can't outvote those before a pause.
+  pub readonly may_be_moving: Bool = false,
 }
 
 pub fn History.new() -> History { History {} }
 
+// The time and the value are measured from the first reading.
+pub fn History.add_reading(edit self, seconds: F64, value: F64, resolution: F64) {
+  doubt = doubtful_steps * resolution
+  @peak_speed = max(@peak_speed, (value.abs() - doubt) / seconds)
+  @may_be_moving = 0.0 < @peak_speed <= (value.abs() + doubt) / seconds
+}
+
 // `before` is the solution without the latest reading, and `after` is the one with it.
-pub fn History.add(edit self, before: Solution?, after: Solution) {
+pub fn History.add_solution(edit self, before: Solution?, after: Solution) {
   added_error = after.closest().error - (before?.closest().error else 0.0)
 
   // A curve can only bend toward a reading by leaving the ones before it, so early ones pull most.

@@ -97,7 +97,8 @@ fn Run.fit_unless_off_curve(edit self, reading: Reading, settings: Settings) -> 
     if verdict is not :on_curve { return verdict }
   }
 
-  @history.add(@solution, solution)
+  @history.add_reading(seconds, value, settings.resolution)
+  @history.add_solution(@solution, solution)
   @bank = bank
   @solution = solution
   :on_curve
