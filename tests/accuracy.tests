@@ -104,3 +104,9 @@ test "at any scale of time, value and settings, an estimate is finite and in ord
         and estimate.time_left >= 0s)
   }
 }
+
+test "a probe that has settled stays ready, however many more readings say so" {
+  values = List.filled_by(1300, second => rounded(decay(20.0, 30.0, 5.0, second), 1.0))
+  predictions = predictions_for(values, Settings { tolerance: 2.0, resolution: 1.0 })
+  expect predictions[30..].all(p => p is :ready(estimate) and estimate.value.is_near(30.0, 0.5))
+}
