@@ -1,6 +1,6 @@
 import random
 import settling { Predictor, Settings, largest_value }
-import ./series { decay, measured, predictions_for, rounded }
+import ./series { decay, measured, predictions_for, rounded, spread }
 
 // The seeds are fixed, since any noise is bound to mislead the fits once in a while.
 test "on random curves, a ready answer is right and a range rarely misses" {
@@ -109,4 +109,27 @@ test "a probe that has settled stays ready, however many more readings say so" {
   values = List.filled_by(1300, second => rounded(decay(20.0, 30.0, 5.0, second), 1.0))
   predictions = predictions_for(values, Settings { tolerance: 2.0, resolution: 1.0 })
   expect predictions[30..].all(p => p is :ready(estimate) and estimate.value.is_near(30.0, 0.5))
+}
+
+// The seeds are fixed, since any noise is bound to mislead the fits once in a while.
+test "long after any curve has settled, every reading is ready, and its range holds the truth" {
+  set_time_limit(120s)
+  noise_in_steps = each(0.0, 0.1)
+  var rng = random.new(2027)
+  for _ in 0..12 {
+    resolution = spread(edit rng, 0.01, 0.1)
+    rise = resolution * spread(edit rng, 8.0, 16.0) * if rng.chance(0.5) { 1.0 } else { -1.0 }
+    final_value = 100.0 * rng.float()
+    time_constant = spread(edit rng, 1.5, 4.0)
+    slowest = 1s * spread(edit rng, 10.0, 3600.0).to_int_clamped()
+    values = List.filled_by(1000, second => {
+      value = decay(final_value - rise, final_value, time_constant, second)
+      rounded(value + noise_in_steps * resolution * rng.normal(), resolution)
+    })
+
+    predictions = predictions_for(values, Settings { tolerance: 0.2, resolution, slowest })
+    expect predictions[150..].all(
+      p => p is :ready(estimate) and estimate.low <= final_value <= estimate.high
+    )
+  }
 }
