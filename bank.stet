@@ -83,22 +83,35 @@ pub fn Solution.closest(self) -> Fit {
   if @line.error < @best.error { @line } else { @best }
 }
 
+// Returns the error of a straight line, or that of the slowest curve if it's less. That one stands
+// for all slower curves. These also come nearer to an accelerating series than the others do.
+pub fn Solution.straight_error(self) -> F64 { min(@line.error, @slowest().error) }
+
 // Two errors that differ by less than this can't be told apart.
 pub fn Solution.error_blur(self) -> F64 { @level_error * error_precision }
 
-// Returns the best fit, and others spread from the slowest to the fastest that's within the bound.
-pub fn Solution.fits_within(self, max_error: F64) -> List<Fit> {
-  var slow = @best_position, fast = @best_position
-  for position, fit in without_spares(@fits) {
-    if fit.error <= max_error {
-      slow = min(slow, F64(position))
-      fast = max(fast, F64(position))
-    }
+// Returns the position of the slowest fit that's within the bound.
+pub fn Solution.slow_edge(self, max_error: F64) -> F64 {
+  var slow = @best_position
+  if without_spares(@fits).find_where(fit => fit.error <= max_error) is some(position) {
+    slow = min(slow, F64(position))
   }
 
-  slow = find_edge(@fits, slow, max(slow - 1.0, 0.0), max_error)
-  fast = find_edge(@fits, fast, min(fast + 1.0, last_position(@fits)), max_error)
+  find_edge(@fits, slow, max(slow - 1.0, 0.0), max_error)
+}
 
+fn Solution.fast_edge(self, max_error: F64) -> F64 {
+  var fast = @best_position
+  if without_spares(@fits).find_last_where(fit => fit.error <= max_error) is some(position) {
+    fast = max(fast, F64(position))
+  }
+
+  find_edge(@fits, fast, min(fast + 1.0, last_position(@fits)), max_error)
+}
+
+// Returns the best fit, and others within the bound, spread from position `slow` to the fastest.
+pub fn Solution.fits_within(self, max_error: F64, slow: F64) -> List<Fit> {
+  fast = @fast_edge(max_error)
   var found: List<Fit> = [@best]
   for index in 0..sample_count {
     fit = interpolate(@fits, slow + (fast - slow) * F64(index) / F64(sample_count - 1))

@@ -29,7 +29,7 @@ test "the slowest fit is the best for a curve that's slower still" {
 test "the fits within a bound reach out to it on both sides of the best" {
   solution = solve_exact_curve(30.0)
   max_error = each(1e-5, 1e-2, 0.5)
-  fits = solution.fits_within(max_error)
+  fits = solution.fits_within(max_error, solution.slow_edge(max_error))
   expect fits.size >= sample_count - 1 and fits.all(fit => fit.error <= max_error)
 
   slow = fits.max_by(fit => fit.time_constant) else panic("there are fits")

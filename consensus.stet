@@ -40,8 +40,7 @@ type Candidate { fit: Fit, value: F64, low: F64, high: F64, weight: F64 }
 
 pub type Consensus {
   candidates: List<Candidate>,
-  // Whether a straight line is plausible, or the slowest curve, which stands for all slower ones.
-  // These also come nearer to an accelerating series than the other curves do.
+  // Whether a straight line is plausible, or the slowest curve.
   may_be_straight: Bool,
   is_sloping: Bool,
   // Whether all of the movement may have come between the first two readings. That's also how a
@@ -60,17 +59,25 @@ pub fn Consensus.of(
   if solution.reading_count <= curve_parameters { return none }
 
   best = solution.best
-  by_noise = noise_bound(solution, history, best, independent_residuals(solution))
+  by_noise = curve_noise_bound(solution, history)
   by_rounding = rounding_bound(solution, resolution)
   max_error = max(by_noise, by_rounding)
-  candidates = solution.fits_within(max_error).map(fit => {
+
+  // The bound on rounding grows with every reading, but that can't excuse a fit which earlier
+  // readings ruled out. Only the bound on noise can bring one back, in case they were misleading.
+  (slow, max_straight_error) = match history.slow_limit {
+    some(limit) => (min(limit, solution.slow_edge(by_noise)), by_noise)
+    none => (solution.slow_edge(max_error), max_error)
+  }
+
+  candidates = solution.fits_within(max_error, slow).map(fit => {
     value = origin + fit.final_value()
     margin = ((max_error - fit.error) * fit.leverage).sqrt()
     weight = likelihood(fit.error - best.error, max_error - best.error)
     Candidate { fit, value, low: value - margin, high: value + margin, weight }
   })
 
-  may_be_straight = min(solution.line.error, solution.slowest().error) <= max_error
+  may_be_straight = solution.straight_error() <= max_straight_error
 
   // The noise is judged from the closest fit. A straight line that fits badly would overstate it,
   // and a series that has plainly moved could then pass for level.
@@ -84,6 +91,14 @@ pub fn Consensus.of(
     is_sloping: not is_level_with_noise and not is_level_with_rounding,
     is_only_a_jump: not may_be_straight and solution.fastest().error <= max_jump_error,
   }
+}
+
+// If these readings rule out a straight line, returns the slowest plausible fit's position.
+pub fn slowest_plausible(solution: Solution, history: History, resolution: F64) -> F64? {
+  if solution.reading_count <= curve_parameters { return none }
+
+  max_error = max(curve_noise_bound(solution, history), rounding_bound(solution, resolution))
+  if solution.straight_error() > max_error { solution.slow_edge(max_error) } else { none }
 }
 
 fn freedom(solution: Solution) -> F64 { F64(solution.reading_count - curve_parameters) }
@@ -105,6 +120,10 @@ fn noise_bound(solution: Solution, history: History, fit: Fit, residual_count: F
   factor = (standard_errors * standard_errors / (residual_count - 0.5)).exp()
   by_residuals = max(fit.error, solution.error_blur()) * factor + solution.error_blur()
   max(by_residuals, fit.error + sways_allowed * history.sway)
+}
+
+fn curve_noise_bound(solution: Solution, history: History) -> F64 {
+  noise_bound(solution, history, solution.best, independent_residuals(solution))
 }
 
 // Returns the error that rounding alone could give the true curve. Rounding needn't average out, as

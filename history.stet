@@ -16,6 +16,8 @@ pub type History {
   // Whether the readings have moved by more than rounding explains, and may still be keeping up
   // that speed. This goes by time, so a burst of equal readings can't outvote those before a pause.
   pub readonly may_be_moving: Bool = false,
+  // Once a straight line has been ruled out, the position of the slowest fit that hasn't been.
+  pub readonly slow_limit: F64? = none,
 }
 
 pub fn History.new() -> History { History {} }
@@ -34,4 +36,8 @@ pub fn History.add_solution(edit self, before: Solution?, after: Solution) {
   // A curve can only bend toward a reading by leaving the ones before it, so early ones pull most.
   pull = F64(curve_parameters) / F64(after.reading_count)
   @sway = max(@sway, pull * added_error)
+}
+
+pub fn History.rule_out_slower_than(edit self, position: F64) {
+  @slow_limit = max(@slow_limit else position, position)
 }

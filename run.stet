@@ -1,7 +1,7 @@
 // The readings since the latest restart, and what they predict.
 
 import ./bank { Bank, Solution }
-import ./consensus { Consensus, Estimate }
+import ./consensus { Consensus, Estimate, slowest_plausible }
 import ./disturbance { Verdict, Watch }
 import ./history { History }
 import ./noise { Noise }
@@ -99,6 +99,10 @@ fn Run.fit_unless_off_curve(edit self, reading: Reading, settings: Settings) -> 
 
   @history.add_reading(seconds, value, settings.resolution)
   @history.add_solution(@solution, solution)
+  if slowest_plausible(solution, @history, settings.resolution) is some(position) {
+    @history.rule_out_slower_than(position)
+  }
+
   @bank = bank
   @solution = solution
   :on_curve
