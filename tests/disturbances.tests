@@ -178,3 +178,10 @@ test "the noise is taken to be at least a tenth of the tolerance" {
   expect 103 < start_after_shift(values, 100, direction * 0.06, exact) <= 108
   expect start_after_shift(values, 100, direction * 0.12, exact) == 102
 }
+
+// The last step comes late, so the residuals stay on one side for many readings.
+test "a curve that ends just past a step of the sensor isn't taken for a jump" {
+  var predictor = Predictor.new(Settings { tolerance: 0.2, resolution: 0.1 })
+  values = List.filled_by(100, second => rounded(decay(36.052, 37.052, 2.5, second), 0.1))
+  expect feed(edit predictor, values)[99] is :ready(_) and predictor.started_at() == 0s
+}
