@@ -1,6 +1,6 @@
 import random
 import settling { Predictor, Settings }
-import ./series { decay, feed, measured, predictions_for, rounded, thermometer, warming }
+import ./series { decay, feed, measured, predictions_for, rounded, spread, thermometer, warming }
 
 // The probe is moved to another bath at second 100.
 fn moved_to(final_value: F64, seed: Int) -> List<F64> {
@@ -184,4 +184,21 @@ test "a curve that ends just past a step of the sensor isn't taken for a jump" {
   var predictor = Predictor.new(Settings { tolerance: 0.2, resolution: 0.1 })
   values = List.filled_by(100, second => rounded(decay(36.052, 37.052, 2.5, second), 0.1))
   expect feed(edit predictor, values)[99] is :ready(_) and predictor.started_at() == 0s
+}
+
+test "an undisturbed curve never restarts, wherever it ends between two steps" (seed: u64) {
+  var rng = random.new(seed)
+  resolution = spread(edit rng, 0.01, 0.1)
+  rise = resolution * spread(edit rng, 8.0, 100.0) * if rng.chance(0.5) { 1.0 } else { -1.0 }
+  time_constant = spread(edit rng, 1.5, 6.0)
+
+  // An end that's near the boundary between two steps is the hardest.
+  final_value = resolution * (300.5 + spread(edit rng, 0.001, 0.5).copysign(rise))
+  values = List.filled_by(100, second => {
+    rounded(decay(final_value - rise, final_value, time_constant, second), resolution)
+  })
+
+  var predictor = Predictor.new(Settings { tolerance: 0.2, resolution })
+  _ = feed(edit predictor, values)
+  expect predictor.started_at() == 0s
 }
