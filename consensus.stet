@@ -84,7 +84,9 @@ pub fn Consensus.of(
   is_level_with_noise =
     solution.level_error <= noise_bound(solution, history, solution.closest(), freedom(solution))
   is_level_with_rounding = solution.level_error <= by_rounding and not history.may_be_moving
-  max_jump_error = by_noise + resolution * resolution
+
+  // A jump is a matter of single readings, so residuals that drift together don't widen its bound.
+  max_jump_error = noise_bound(solution, history, best, freedom(solution)) + resolution * resolution
   Consensus {
     candidates,
     may_be_straight,
