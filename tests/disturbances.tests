@@ -202,3 +202,13 @@ test "an undisturbed curve never restarts, wherever it ends between two steps" (
   _ = feed(edit predictor, values)
   expect predictor.started_at() == 0s
 }
+
+// This sensor's answers come from averaging, since its noise is larger than the tolerance.
+test "a shift of more than the tolerance is noticed, even if it's smaller than the noise" {
+  values = List.filled_by(2400, second => warming(second) + if second < 2000 { 0.0 } else { 0.3 })
+  var predictor = Predictor.new(thermometer)
+  predictions = feed(edit predictor, measured(values, 1, noise: 0.5))
+
+  expect predictions[1999] is :ready(before) and before.value.is_near(37.0, 0.1)
+  expect predictor.started_at() is some(start) and 2000s < start
+}
