@@ -212,3 +212,24 @@ test "a shift of more than the tolerance is noticed, even if it's smaller than t
   expect predictions[1999] is :ready(before) and before.value.is_near(37.0, 0.1)
   expect predictor.started_at() is some(start) and 2000s < start
 }
+
+// The seeds are fixed, since any noise is bound to mislead the fits once in a while.
+test "however noisy the sensor, an answer that a shift has made wrong doesn't stay ready" {
+  set_time_limit(120s)
+  noise_in_tolerances = each(1, 2, 3)
+  var rng = random.new(2027)
+
+  // Averaging takes longer by the square of the noise.
+  patience = 100 * noise_in_tolerances * noise_in_tolerances
+  for seed in 0..5 {
+    shift = spread(edit rng, 0.25, 0.6) * if rng.chance(0.5) { 1.0 } else { -1.0 }
+    noise = 0.2 * F64(noise_in_tolerances)
+    var predictor = Predictor.new(Settings { ..thermometer, slowest: 2m })
+    _ = feed(edit predictor, measured(List.filled_by(4 * patience, warming), seed, noise))
+    expect predictor.prediction() is :ready(_) and predictor.started_at() == 0s
+
+    shifted = measured(List.filled(2 * patience, 37.0 + shift), seed + 100, noise)
+    expect feed(edit predictor, shifted, 4s * patience)[patience..]
+      .all(p => p is not :ready(estimate) or estimate.value.is_near(37.0 + shift, 0.2))
+  }
+}
