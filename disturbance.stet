@@ -21,19 +21,35 @@ pub fn miss(before: Solution, after: Solution, seconds: F64, value: F64) -> F64 
 pub type Verdict = on_curve | stray | disturbed
 
 // This is a two-sided cumulative sum (CUSUM) test.
-pub type Watch { pub readonly above: F64, pub readonly below: F64 }
+pub type Sums { pub readonly above: F64 = 0.0, pub readonly below: F64 = 0.0 }
 
-pub fn Watch.new() -> Watch { Watch { above: 0.0, below: 0.0 } }
+fn Sums.add(edit self, counted: F64, forgiven: F64) {
+  @above = max(@above + counted - forgiven, 0.0)
+  @below = max(@below - counted - forgiven, 0.0)
+}
 
-// Takes a reading's miss, in standard deviations of the noise.
-pub fn Watch.judge(edit self, deviations: F64) -> Verdict {
+fn Sums.show_disturbance(self) -> Bool { max(@above, @below) > disturbed_sum }
+
+// The quick sums catch a shift that stands out from the noise. The patient ones catch a shift
+// that's smaller than the noise, but would still make the answer wrong.
+pub type Watch { pub readonly quick: Sums, patient: Sums }
+
+pub fn Watch.new() -> Watch { Watch { quick: Sums {}, patient: Sums {} } }
+
+// Takes a reading's miss, and the largest lasting miss that does no harm. Both are in standard
+// deviations of the noise.
+pub fn Watch.judge(edit self, deviations: F64, harmless: F64) -> Verdict {
   claim if deviations.abs() > 5.0 { result is not :on_curve }
 
   // One wild reading mustn't be enough for a restart.
   counted = deviations.clamp(-stray_miss, stray_miss)
-  @above = max(@above + counted - forgiven_miss, 0.0)
-  @below = max(@below - counted - forgiven_miss, 0.0)
+  @quick.add(counted, forgiven_miss)
 
-  if max(@above, @below) > disturbed_sum { return :disturbed }
+  // The less that's forgiven, the less each miss counts, which keeps false alarms just as rare.
+  forgiven = min(harmless, forgiven_miss)
+  weight = forgiven / forgiven_miss
+  @patient.add(weight * counted, weight * forgiven)
+
+  if @quick.show_disturbance() or @patient.show_disturbance() { return :disturbed }
   if deviations.abs() > stray_miss { :stray } else { :on_curve }
 }

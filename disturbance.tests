@@ -2,7 +2,7 @@ import ./bank { Bank }
 
 fn last_verdict(misses: [F64]) -> Verdict {
   var watch = Watch.new()
-  verdicts = misses.map(deviations => watch.judge(deviations))
+  verdicts = misses.map(deviations => watch.judge(deviations, harmless: 1.0))
   verdicts[verdicts.size - 1]
 }
 
@@ -22,6 +22,14 @@ test last_verdict {
   [-2.0; 10]         => :disturbed
   [0.7; 500]         => :on_curve
   [-0.7; 500]        => :on_curve
+}
+
+test "a miss that's smaller than the noise adds up slowly, unless it's harmless" {
+  miss = each(0.5, -0.5)
+  var strict = Watch.new(), lenient = Watch.new()
+  verdicts = List.filled_by(145, _ => strict.judge(miss, harmless: 0.25))
+  expect verdicts[..143].all(verdict => verdict is :on_curve) and verdicts[144] is :disturbed
+  for _ in 0..1000 { expect lenient.judge(miss, harmless: 0.5) is :on_curve }
 }
 
 // In least squares, that's how much a reading adds to the error, however far it is from the others.

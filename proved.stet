@@ -108,19 +108,19 @@ pub fn ever_shows_limit(settings: Settings, readings: [Reading], is_rising: Bool
 }
 
 // Three strays in a row on one side are a disturbance, whatever came before them.
-pub fn verdict_after(earlier: [F64], strays: [F64; 3]) -> Verdict {
+pub fn verdict_after(earlier: [F64], strays: [F64; 3], harmless: F64) -> Verdict {
   spec are_numbers = every miss in earlier { not miss.is_nan() }
   claim if are_numbers and every miss in strays { miss > 5.0 } { result is :disturbed }
   claim if are_numbers and every miss in strays { miss < -5.0 } { result is :disturbed }
 
   var watch = Watch.new()
   for miss in earlier {
-    invariant if are_numbers { watch.above >= 0.0 and watch.below >= 0.0 }
+    invariant if are_numbers { watch.quick.above >= 0.0 and watch.quick.below >= 0.0 }
 
-    _ = watch.judge(miss)
+    _ = watch.judge(miss, harmless)
   }
 
-  _ = watch.judge(strays[0])
-  _ = watch.judge(strays[1])
-  watch.judge(strays[2])
+  _ = watch.judge(strays[0], harmless)
+  _ = watch.judge(strays[1], harmless)
+  watch.judge(strays[2], harmless)
 }

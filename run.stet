@@ -93,7 +93,11 @@ fn Run.fit_unless_off_curve(edit self, reading: Reading, settings: Settings) -> 
 
   if @solution is some(before) and @noise.deviation() is some(measured) {
     deviation = max(measured, max(settings.resolution, least_noise_share * settings.tolerance))
-    verdict = @watch.judge(disturbance.miss(before, solution, seconds, value) / deviation)
+    miss = disturbance.miss(before, solution, seconds, value)
+
+    // A ready answer can be off by half of the tolerance already, and rounding can leave a miss.
+    harmless = max(settings.tolerance / 2.0, settings.resolution)
+    verdict = @watch.judge(miss / deviation, harmless / deviation)
     if verdict is not :on_curve { return verdict }
   }
 
