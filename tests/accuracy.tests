@@ -1,6 +1,6 @@
 import random
 import settling { Predictor, Settings, largest_value }
-import ./series { decay, measured, predictions_for, rounded, spread }
+import ./series { decay, feed, measured, predictions_for, rounded, spread }
 
 // The seeds are fixed, since any noise is bound to mislead the fits once in a while.
 test "on random curves, a ready answer is right and a range rarely misses" {
@@ -132,4 +132,12 @@ test "long after any curve has settled, every reading is ready, and its range ho
       p => p is :ready(estimate) and estimate.low <= final_value <= estimate.high
     )
   }
+}
+
+// A search of all speeds finds that rounding allows final values from 36.9485 to 37.1810.
+test "an answer isn't ready while its plausible fits are just outside the tolerance" {
+  var predictor = Predictor.new(Settings { tolerance: 0.23, resolution: 0.1, required_readings: 1 })
+  _ = feed(edit predictor, [35.1, 35.4])
+  _ = feed(edit predictor, List.filled(12, 37.0), 30s)
+  expect predictor.prediction() is :tentative(estimate) and estimate.high.is_near(37.181, 1e-4)
 }
