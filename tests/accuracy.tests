@@ -141,3 +141,54 @@ test "an answer isn't ready while its plausible fits are just outside the tolera
   _ = feed(edit predictor, List.filled(12, 37.0), 30s)
   expect predictor.prediction() is :tentative(estimate) and estimate.high.is_near(37.181, 1e-4)
 }
+
+// Returns the lowest and highest final value of a curve with this time constant, by a plain
+// least-squares fit. It's none if the error was ever more than half a step for each reading.
+fn ends_allowed(readings: [(F64, F64)], time_constant: F64, resolution: F64) -> (F64, F64)? {
+  var n = 0.0, sx = 0.0, sy = 0.0, sxx = 0.0, sxy = 0.0, syy = 0.0, ends: (F64, F64)? = none
+  for (seconds, y) in readings {
+    x = (-seconds / time_constant).exp()
+    n += 1.0
+    sx += x
+    sy += y
+    sxx += x * x
+    sxy += x * y
+    syy += y * y
+    if n < 4.0 { continue }
+
+    (xx, xy, yy) = (sxx - sx * sx / n, sxy - sx * sy / n, syy - sy * sy / n)
+    spare_error = n * resolution * resolution / 4.0 - (yy - xy * xy / xx)
+    if spare_error < 0.0 { return none }
+
+    final_value = (sy - sx * xy / xx) / n
+    margin = (spare_error * sxx / (n * xx)).sqrt()
+    ends = (final_value - margin, final_value + margin)
+  }
+
+  ends
+}
+
+test "a range holds the end of every curve that rounding allows, at any speed" (seed: u64) {
+  var rng = random.new(seed)
+  resolution = spread(edit rng, 0.01, 0.1)
+  rise = resolution * spread(edit rng, 5.0, 100.0) * if rng.chance(0.5) { 1.0 } else { -1.0 }
+  time_constant = spread(edit rng, 1.0, 30.0)
+
+  var predictor = Predictor.new(Settings { tolerance: 0.2, resolution, slowest: 10m })
+  var readings = List<(F64, F64)>(), second = 0
+  for _ in 0..rng.between(8, 24) {
+    value = rounded(decay(0.0, rise, time_constant, second), resolution)
+    _ = predictor.add(1s * second, value)
+    if predictor.started_at() == 1s * second { readings.clear() }
+    readings.push((F64(second), value))
+    second += if rng.chance(0.15) { rng.between(5, 100) } else { 1 }
+  }
+
+  estimate = predictor.prediction().estimate() else return
+  since_start = readings.map(((seconds, value)) => (seconds - readings[0].0, value))
+  for step in 0..3000 {
+    if ends_allowed(since_start, 600.0 * 0.997.powi(step), resolution) is some((low, high)) {
+      expect estimate.low - 1e-6 <= low and high <= estimate.high + 1e-6
+    }
+  }
+}
