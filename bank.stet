@@ -15,7 +15,7 @@ const reach = 5
 // Interpolation and rounding put a fit's error off by less than this share of the level error.
 const error_precision = 1e-10
 
-// The search for the best fit, or for the last one within a bound, narrows down this many times.
+// Each search between two positions narrows down this many times.
 const search_steps = 32
 
 // How many evenly spaced fits stand for all of those within a bound.
@@ -110,34 +110,56 @@ fn Solution.fast_edge(self, max_error: F64) -> F64 {
 }
 
 // Returns the best fit, and others within the bound, spread from position `slow` to the fastest.
+// They include the two that allow the lowest and the highest final value.
 pub fn Solution.fits_within(self, max_error: F64, slow: F64) -> List<Fit> {
   fast = @fast_edge(max_error)
-  var found: List<Fit> = [@best]
-  for index in 0..sample_count {
-    fit = interpolate(@fits, slow + (fast - slow) * F64(index) / F64(sample_count - 1))
-    if fit.error <= max_error { found.push(fit) }
-  }
+  spacing = (fast - slow) / F64(sample_count - 1)
+  samples = List.filled_by(sample_count, index => interpolate(@fits, slow + spacing * F64(index)))
 
-  found
+  // The extremes nearly always fall between two of the samples.
+  extremes = [1.0, -1.0].map(sign => {
+    nearest = samples.find_min_by(fit => least_final_value(fit, sign, max_error))
+      else panic("there are samples")
+
+    start = slow + spacing * F64(nearest)
+    low = max(start - spacing, slow)
+    high = min(start + spacing, fast)
+    position = find_least(@fits, start, low, high, fit => least_final_value(fit, sign, max_error))
+    interpolate(@fits, position)
+  })
+
+  [@best] + (samples + extremes).filter(fit => fit.error <= max_error)
+}
+
+// Returns the least that `sign` times the final value can be, for a curve with this fit's speed.
+fn least_final_value(fit: Fit, sign: F64, max_error: F64) -> F64 {
+  if fit.error > max_error { return F64.infinity() }
+  sign * fit.final_value() - fit.margin(max_error)
 }
 
 fn without_spares(fits: [Fit]) -> [Fit] { fits[reach..fits.size - reach] }
 
 fn last_position(fits: [Fit]) -> F64 { F64(without_spares(fits).size - 1) }
 
-// Returns the position with the least error, by a golden-section search around the best running
-// fit.
+// Returns the position with the least error, which is next to the best running fit.
 fn find_best(fits: [Fit]) -> F64 {
   nearest = without_spares(fits).find_min_by(fit => fit.error) else panic("a bank has fits")
-  var low = max(F64(nearest - 1), 0.0), high = min(F64(nearest + 1), last_position(fits))
-  var best = F64(nearest), least_error = fits[nearest + reach].error
+  low = max(F64(nearest - 1), 0.0)
+  high = min(F64(nearest + 1), last_position(fits))
+  find_least(fits, F64(nearest), low, high, fit => fit.error)
+}
+
+// Returns the position from `from` to `to` with the least cost, by a golden-section search.
+fn find_least(fits: [Fit], start: F64, from: F64, to: F64, cost_of: fn(Fit) -> F64) -> F64 {
+  var low = from, high = to
+  var best = start, least_cost = cost_of(interpolate(fits, start))
   for _ in 0..search_steps {
     probe = best + 0.382 * if high - best > best - low { high - best } else { low - best }
-    error = interpolate(fits, probe).error
-    if error < least_error {
+    cost = cost_of(interpolate(fits, probe))
+    if cost < least_cost {
       if probe > best { low = best } else { high = best }
       best = probe
-      least_error = error
+      least_cost = cost
     } else {
       if probe > best { high = probe } else { low = probe }
     }

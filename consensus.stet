@@ -72,7 +72,7 @@ pub fn Consensus.of(
 
   candidates = solution.fits_within(max_error, slow).map(fit => {
     value = origin + fit.final_value()
-    margin = ((max_error - fit.error) * fit.leverage).sqrt()
+    margin = fit.margin(max_error)
     weight = likelihood(fit.error - best.error, max_error - best.error)
     Candidate { fit, value, low: value - margin, high: value + margin, weight }
   })

@@ -18,6 +18,9 @@ pub data Fit {
 
 pub fn Fit.final_value(self) -> F64 { @start + @rise }
 
+// Returns how far the final value can move, at this speed, before the error passes the bound.
+pub fn Fit.margin(self, max_error: F64) -> F64 { ((max_error - @error) * @leverage).sqrt() }
+
 pub fn Fit.value_at(self, seconds: F64) -> F64 {
   @start + @rise * progress(seconds, @time_constant)
 }
