@@ -72,6 +72,8 @@ pub fn Predictor.add(edit self, at: Duration, value: F64) -> Prediction fails Ba
       or ((old self).latest() is some(latest) and at <= latest.at))
   claim if fails { identical(self, old self) }
   claim identical(@settings, old @settings)
+  claim if succeeds { identical(@latest(), some(Reading { at, value })) }
+  claim if succeeds { identical(result, @prediction()) }
 
   // A run that begins with this reading is made from it and the settings alone.
   claim if succeeds {
