@@ -169,6 +169,12 @@ test "the noise is taken to be at least the resolution" {
   expect start_after_shift(values, 300, direction * 6.0, coarse) == 302
 }
 
+// It could be a curve that ends near the boundary between two steps, but it could be a shift too.
+test "a reading that stays a whole step off a settled curve restarts it in the end" {
+  values = List.filled_by(2100, in_whole_degrees)
+  expect 2045 <= start_after_shift(values, 2000, each(1.0, -1.0), coarse) <= 2055
+}
+
 test "the noise is taken to be at least a tenth of the tolerance" {
   exact = Settings { tolerance: 0.2, resolution: 0.0 }
   values = List.filled_by(200, warming)

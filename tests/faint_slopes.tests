@@ -22,8 +22,8 @@ test "a fainter line passes for level, until it has moved by two steps of the se
   predictions = predictions_for(values, hasty)
   expect values[..50] == List.filled(50, 20.0) and predictions[24] is :ready(_)
 
-  expect values[152] == 20.02
-  expect predictions[152..].all(prediction => prediction is :no_visible_limit)
+  expect values[150] == 20.02
+  expect predictions[150..].all(prediction => prediction is :no_visible_limit)
 }
 
 test "so does a series that accelerates from a faint start" {
