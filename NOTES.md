@@ -3,6 +3,9 @@
 ## Open questions about the spec
 - **Is a level series "straight"?** A probe that's already at the right temperature draws a straight line too. A sloping line has no visible limit. A level one has none at first, and gets one once it has been level for so long that even the slowest curve couldn't move it by more than the tolerance.
 - **What about a slope that's too faint to show?** Its readings can be the very same as a level series's, so it gets the same answers, and can be ready, until the slope shows. Rule 2 can't hold for it unless a level series never gets a limit. Rule 7 says how faint it has to be.
+- **Does rule 2 have to hold for noise that wanders?** Under a heavily smoothed sensor, a faint slope can draw a convincing curve, and be ready. That's allowed for now. Demanding more evidence would make it rarer, and would delay everyone's answers.
+- **Is a curve with one reading on its slope a curve?** A first reading, a second, and a level stretch after a pause are taken for one, though a glitch on a line looks the same. The alternative is to give no answer for a curve that's over within two readings.
+- **Is a lasting change of one sensor step a disturbance?** It restarts after about 50 readings. So does an undisturbed curve that's read very often, and ends just past the boundary between two steps. The alternative keeps an answer that may be more than a step out.
 - **What is "within tolerance"?** The whole range, from its low end to its high end, is no wider than the tolerance. That's the stricter reading: the other allows the tolerance on each side.
 - **What is "close"?** Within the same tolerance of the final value.
 
@@ -18,9 +21,11 @@
 ## Other rules that a user would notice
 - A limit takes at least four readings to show. Until then, and just after a restart, the prediction is "no visible limit".
 - A reading that's far off the curve is left out of the fits. The prediction for that reading is "no visible limit", and the count of agreeing readings starts again.
-- Three such readings in a row on one side cause a restart, and so does a longer run of smaller misses. The reading that settles it is the first of the new run. Until a gentle disturbance is noticed, the old answer can stay ready.
+- Three such readings in a row on one side cause a restart, and so does a longer run of smaller misses. The reading that settles it is the first of the new run. Until a gentle disturbance is noticed, the old answer can stay ready. If the noise is larger than the tolerance, that can take about as many readings as it took to be ready.
+- A spike that's small, or that comes before the noise is known, stays in the fits. It widens the range, so the answer can take longer.
+- The first step that a level series takes could be the start of a slope, so that reading has no visible limit.
 - Misses are measured against the recent noise, which is taken to be at least the resolution and a tenth of the tolerance.
 - An accelerating series follows no curve, so it may restart from time to time.
 - If all of the movement came between the first two readings, it could be a glitch, so it shows no limit. From the 16th reading that causes a restart, and the rest is judged as a series of its own.
-- Being ready doesn't latch. If the range widens past the tolerance, the prediction goes back to tentative.
+- Being ready doesn't latch. If the range widens past the tolerance, the prediction goes back to tentative, and if a straight line becomes plausible again, to "no visible limit".
 - Two readings can't have the same time. After `restart()`, time may begin anywhere.
