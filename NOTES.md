@@ -1,25 +1,31 @@
 # Notes
 
 ## Open questions about the spec
-- **Is a level series "straight"?** A probe that's already at the right temperature draws a straight line too. A sloping line has no visible limit. A level one has none at first, and gets one once it has been level for so long that even the slowest curve couldn't move it by more than the tolerance.
-- **What about a slope that's too faint to show?** Its readings can be the very same as a level series's, so it gets the same answers, and can be ready, until the slope shows. Rule 2 can't hold for it unless a level series never gets a limit. Rule 7 says how faint it has to be.
-- **Does rule 2 have to hold for noise that wanders?** Under a heavily smoothed sensor, a faint slope can draw a convincing curve, and be ready. That's allowed for now. Demanding more evidence would make it rarer, and would delay everyone's answers.
-- **Is a curve with one reading on its slope a curve?** A first reading, a second, and a level stretch after a pause are taken for one, though a glitch on a line looks the same. The alternative is to give no answer for a curve that's over within two readings.
-- **Is a lasting change of one sensor step a disturbance?** It restarts after about 50 readings. So does an undisturbed curve that's read very often, and ends just past the boundary between two steps. The alternative keeps an answer that may be more than a step out.
-- **What is "within tolerance"?** The whole range, from its low end to its high end, is no wider than the tolerance. That's the stricter reading: the other allows the tolerance on each side.
-- **What is "close"?** Within the same tolerance of the final value.
+None.
+
+## Decisions
+The owner has settled these.
+- **A level series gets a limit in the end.** It has none at first, and gets one once it has been level for so long that even the slowest curve couldn't move it by more than the tolerance. A sloping line has no visible limit.
+- **A slope that's too faint to show passes for level.** Its readings can be the very same as a level series's, so it gets the same answers, and can be ready, until the slope shows. Rule 7 says how faint it has to be.
+- **Noise that wanders may make a faint slope pass for a curve,** and be ready. Demanding more evidence would delay everyone's answers.
+- **A curve with one reading on its slope is a curve.** A first reading, a second, and a level stretch after a pause are taken for one, though a glitch on a line looks the same.
+- **A lasting change of one sensor step is a disturbance.** It restarts after about 50 readings. So does an undisturbed curve that's read very often, and ends just past the boundary between two steps.
+- **"Within tolerance"** means that the whole range, from its low end to its high end, is no wider than the tolerance.
+- **"Close"** means within the same tolerance of the final value.
 
 ## Rules that must always hold
 1. I'm never told that a prediction is ready until the plausible fits have agreed within my tolerance for as many readings in a row as I asked for.
-2. A straight or accelerating series is reported as having no visible limit.
+2. A straight or accelerating series is reported as having no visible limit, even if two stages would fit it. The exceptions are a slope that's faint enough to pass for level (rule 7), a faint slope under noise that wanders, and a glitch in the first or second reading that's soon followed by a long pause.
 3. Readings from before a restart never influence later predictions.
 4. When I disturb the process, the old answer is withdrawn and the prediction starts again.
 5. The range that I'm given holds the predicted value and what every plausible fit predicts, and it very rarely misses the true final value of a decay curve.
 6. A reading that's refused changes nothing.
 7. A slope only passes for level while the readings are too few, too coarse or too noisy to show it, and, rare chance aside, only if it's too slow to cover my tolerance within `slowest`.
+8. If my process has a second stage within my bounds, the range holds its true final value as reliably as it does for one stage: at most one range in a thousand misses with noise, and none with rounding alone.
+9. Without `second_stage`, only curves of one stage are considered, and every answer is what it was before that setting existed.
 
 ## Other rules that a user would notice
-- A limit takes at least four readings to show. Until then, and just after a restart, the prediction is "no visible limit".
+- A limit takes at least four readings to show, or six with `second_stage`. Until then, and just after a restart, the prediction is "no visible limit".
 - A reading that's far off the curve is left out of the fits. The prediction for that reading is "no visible limit", and the count of agreeing readings starts again.
 - Three such readings in a row on one side cause a restart, and so does a longer run of smaller misses. The reading that settles it is the first of the new run. Until a gentle disturbance is noticed, the old answer can stay ready. If the noise is larger than the tolerance, that can take about as many readings as it took to be ready.
 - A spike that's small, or that comes before the noise is known, stays in the fits. It widens the range, so the answer can take longer.
@@ -29,3 +35,10 @@
 - If all of the movement came between the first two readings, it could be a glitch, so it shows no limit. From the 16th reading that causes a restart, and the rest is judged as a series of its own.
 - Being ready doesn't latch. If the range widens past the tolerance, the prediction goes back to tentative, and if a straight line becomes plausible again, to "no visible limit".
 - Two readings can't have the same time. After `restart()`, time may begin anywhere.
+
+With `second_stage`:
+- The curves are those of one stage, and every sum of two decays in which the second's time constant is within the bounds, and the first's is at most half of it. Either may have any size and direction. The value, the range and the count of agreeing readings go by all that are plausible.
+- The time left runs until the curve is within the tolerance for good.
+- A second stage within the bounds isn't a disturbance.
+- There's no visible limit while the readings plausibly show a first stage and then a steady drift, unless no drift at all is plausible too.
+- `stages()` gives two stages only when no curve of one stage is plausible.
