@@ -1,7 +1,7 @@
 // Decides which of the bank's fits are plausible, and what they predict together.
 
 import ./bank { Solution }
-import ./fit { Fit, curve_parameters }
+import ./fit { Fit, curve_parameters, to_duration }
 import ./history { History }
 
 // A fit is plausible if it's within this many standard errors of the best. That's more than one
@@ -160,10 +160,7 @@ pub fn Consensus.estimate(self, seconds: F64, tolerance: F64) -> Estimate? {
   // Only rounding could take a mean outside the range.
   value = (low + @weighted_mean(candidate => candidate.value - low)).clamp(low, high)
   seconds_left = @weighted_mean(candidate => candidate.fit.seconds_left(seconds, tolerance))
-
-  // A time that's too long for a Duration becomes the longest one, which is as good as forever.
-  time_left = 1us * (seconds_left * 1e6).round().to_int_clamped()
-  Estimate { value, low, high, time_left }
+  Estimate { value, low, high, time_left: to_duration(seconds_left) }
 }
 
 // Whether the estimate's range holds every plausible fit's own range.

@@ -3,6 +3,7 @@
 import ./bank { Bank, Solution }
 import ./consensus { Consensus, Estimate, slowest_plausible }
 import ./disturbance { Verdict, Watch }
+import ./fit { Stage }
 import ./history { History }
 import ./noise { Noise }
 import ./pace { Pace }
@@ -64,6 +65,12 @@ pub fn Run.add(edit self, reading: Reading, settings: Settings) -> Bool {
 
   began_with_jump = consensus?.is_only_a_jump == true and @bank.reading_count >= jump_patience
   verdict is not :disturbed and not began_with_jump
+}
+
+pub fn Run.stages(self) -> List<Stage> {
+  if @estimate is none { return [] }
+  solution = @solution else panic("an estimate comes from a solution")
+  solution.best.stages()
 }
 
 fn Run.consensus(self, settings: Settings) -> Consensus? {

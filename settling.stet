@@ -4,6 +4,7 @@ pub module
 
 import ./consensus
 import ./disturbance { Watch }
+import ./fit
 import ./pace { Pace }
 import ./reading { Reading }
 import ./run { Run }
@@ -30,6 +31,7 @@ pub data Settings {
 }
 
 pub type Estimate = consensus.Estimate
+pub type Stage = fit.Stage
 
 pub type Prediction =
   // The series is straight or accelerating, or it's too early to tell that it isn't, or the latest
@@ -129,6 +131,9 @@ pub fn Predictor.prediction(self) -> Prediction {
     :tentative(estimate)
   }
 }
+
+// Returns the stages of the best curve, fastest first. There are none while no limit is visible.
+pub fn Predictor.stages(self) -> List<Stage> { @run?.stages() else [] }
 
 // Returns the time of the first reading since the latest restart, or none if there hasn't been one.
 pub fn Predictor.started_at(self) -> Duration? { @run?.first.at }
