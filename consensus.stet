@@ -1,7 +1,8 @@
 // Decides which of the bank's fits are plausible, and what they predict together.
 
 import ./bank { Solution }
-import ./fit { Fit, curve_parameters, to_duration }
+import ./curve { to_duration }
+import ./fit { Fit, curve_parameters }
 import ./history { History }
 
 // A fit is plausible if it's within this many standard errors of the best. That's more than one

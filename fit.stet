@@ -30,22 +30,8 @@ pub fn Fit.seconds_left(self, seconds: F64, distance: F64) -> F64 {
   max(@time_constant * (@rise.abs() / distance).ln() - seconds, 0.0)
 }
 
-// One of the decays that a curve is made of.
-pub data Stage {
-  time_constant: Duration,
-  // How far it moves the value from the first reading since the restart onward. A fall is negative.
-  size: F64,
-}
-
-pub fn Fit.stages(self) -> List<Stage> {
-  [Stage { time_constant: to_duration(@time_constant), size: @rise }]
-}
-
-// A time that's too long for a Duration becomes the longest one, which is as good as forever.
-pub fn to_duration(seconds: F64) -> Duration { 1us * (seconds * 1e6).round().to_int_clamped() }
-
 // The share of its rise that a curve has made. expm1 keeps this precise early in a slow curve.
-fn progress(seconds: F64, time_constant: F64) -> F64 { -(-seconds / time_constant).expm1() }
+pub fn progress(seconds: F64, time_constant: F64) -> F64 { -(-seconds / time_constant).expm1() }
 
 // Sums of products, in which x is a curve's progress and y is a reading.
 type Products { xx: F64 = 0.0, xy: F64 = 0.0, yy: F64 = 0.0 }

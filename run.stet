@@ -2,8 +2,8 @@
 
 import ./bank { Bank, Solution }
 import ./consensus { Consensus, Estimate, slowest_plausible }
+import ./curve { Curve, Stage }
 import ./disturbance { Verdict, Watch }
-import ./fit { Stage }
 import ./history { History }
 import ./noise { Noise }
 import ./pace { Pace }
@@ -70,7 +70,7 @@ pub fn Run.add(edit self, reading: Reading, settings: Settings) -> Bool {
 pub fn Run.stages(self) -> List<Stage> {
   if @estimate is none { return [] }
   solution = @solution else panic("an estimate comes from a solution")
-  solution.best.stages()
+  Curve { fit: solution.best }.stages()
 }
 
 fn Run.consensus(self, settings: Settings) -> Consensus? {

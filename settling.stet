@@ -3,8 +3,8 @@
 pub module
 
 import ./consensus
+import ./curve
 import ./disturbance { Watch }
-import ./fit
 import ./pace { Pace }
 import ./reading { Reading }
 import ./run { Run }
@@ -31,7 +31,7 @@ pub data Settings {
 }
 
 pub type Estimate = consensus.Estimate
-pub type Stage = fit.Stage
+pub type Stage = curve.Stage
 
 pub type Prediction =
   // The series is straight or accelerating, or it's too early to tell that it isn't, or the latest
