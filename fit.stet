@@ -34,7 +34,7 @@ pub fn Fit.seconds_left(self, seconds: F64, distance: F64) -> F64 {
 pub fn progress(seconds: F64, time_constant: F64) -> F64 { -(-seconds / time_constant).expm1() }
 
 // Sums of products, in which x is a curve's progress and y is a reading.
-type Products { xx: F64 = 0.0, xy: F64 = 0.0, yy: F64 = 0.0 }
+pub data Products { xx: F64 = 0.0, xy: F64 = 0.0, yy: F64 = 0.0 }
 
 fn Products.add(edit self, x: F64, y: F64, weight: F64) {
   @xx += weight * x * x
@@ -47,14 +47,14 @@ fn Products.unexplained(self, slope: F64) -> F64 { @yy - slope * (2.0 * @xy - sl
 
 // Times and values are measured from the first reading, so a new fit already holds (0, 0).
 pub type RunningFit {
-  time_constant: F64,
-  count: F64 = 1.0,
-  mean_x: F64 = 0.0,
-  mean_y: F64 = 0.0,
-  last_x: F64 = 0.0,
-  last_y: F64 = 0.0,
-  about_means: Products = Products {},
-  steps: Products = Products {},
+  pub readonly time_constant: F64,
+  pub readonly count: F64 = 1.0,
+  pub readonly mean_x: F64 = 0.0,
+  pub readonly mean_y: F64 = 0.0,
+  pub readonly last_x: F64 = 0.0,
+  pub readonly last_y: F64 = 0.0,
+  pub readonly about_means: Products = Products {},
+  pub readonly steps: Products = Products {},
 }
 
 pub fn RunningFit.new(time_constant: F64) -> RunningFit { RunningFit { time_constant } }
