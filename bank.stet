@@ -6,6 +6,7 @@
 // running fit.
 
 import ./fit { Fit, RunningFit }
+import ./search { find_least, search_steps }
 
 const fits_per_halving = 12
 
@@ -14,9 +15,6 @@ const reach = 5
 
 // Interpolation and rounding put a fit's error off by less than this share of the level error.
 const error_precision = 1e-10
-
-// Each search between two positions narrows down this many times.
-const search_steps = 32
 
 // How many evenly spaced fits stand for all of those within a bound.
 const sample_count = 32
@@ -124,7 +122,10 @@ pub fn Solution.fits_within(self, max_error: F64, slow: F64) -> List<Fit> {
     start = slow + spacing * F64(nearest)
     low = max(start - spacing, slow)
     high = min(start + spacing, fast)
-    position = find_least(@fits, start, low, high, fit => least_final_value(fit, sign, max_error))
+    position = find_least(start, low, high, at => {
+      least_final_value(interpolate(@fits, at), sign, max_error)
+    })
+
     interpolate(@fits, position)
   })
 
@@ -146,26 +147,7 @@ fn find_best(fits: [Fit]) -> F64 {
   nearest = without_spares(fits).find_min_by(fit => fit.error) else panic("a bank has fits")
   low = max(F64(nearest - 1), 0.0)
   high = min(F64(nearest + 1), last_position(fits))
-  find_least(fits, F64(nearest), low, high, fit => fit.error)
-}
-
-// Returns the position from `from` to `to` with the least cost, by a golden-section search.
-fn find_least(fits: [Fit], start: F64, from: F64, to: F64, cost_of: fn(Fit) -> F64) -> F64 {
-  var low = from, high = to
-  var best = start, least_cost = cost_of(interpolate(fits, start))
-  for _ in 0..search_steps {
-    probe = best + 0.382 * if high - best > best - low { high - best } else { low - best }
-    cost = cost_of(interpolate(fits, probe))
-    if cost < least_cost {
-      if probe > best { low = best } else { high = best }
-      best = probe
-      least_cost = cost
-    } else {
-      if probe > best { high = probe } else { low = probe }
-    }
-  }
-
-  best
+  find_least(F64(nearest), low, high, at => interpolate(fits, at).error)
 }
 
 // Returns the position nearest to `beyond` whose fit is still within the bound, as `within`'s is.
