@@ -6,12 +6,14 @@
 // running fit.
 
 import ./fit { Fit, RunningFit }
+import ./pair_bank { PairBank, PairSolution }
 import ./search { find_least, search_steps }
+import ./settling { Bounds }
 
-const fits_per_halving = 12
+pub const fits_per_halving = 12
 
 // An interpolation uses this many running fits on each side, so the bank has spares at both ends.
-const reach = 5
+pub const reach = 5
 
 // Interpolation and rounding put a fit's error off by less than this share of the level error.
 const error_precision = 1e-10
@@ -23,10 +25,17 @@ const sample_count = 32
 const line_time_constant = 1e30
 
 // The first reading is the origin of the times and values that the bank takes and returns.
-pub type Bank { fits: List<RunningFit>, line: RunningFit, pub readonly reading_count: Int }
+pub type Bank {
+  fits: List<RunningFit>,
+  line: RunningFit,
+  second_stage: Bounds?,
+  // The time of the second reading decides how many pairs are needed, so they're made then.
+  pairs: PairBank? = none,
+  pub readonly reading_count: Int,
+}
 
 // The fastest curve is over within a microsecond, the least time that two readings can be apart.
-pub fn Bank.new(slowest: Duration) -> Bank {
+pub fn Bank.new(slowest: Duration, second_stage: Bounds? = none) -> Bank {
   require slowest > 0s
 
   halvings = F64(slowest.micros()).log2().to_int() else panic("a Duration's logarithm is small")
@@ -34,14 +43,23 @@ pub fn Bank.new(slowest: Duration) -> Bank {
     RunningFit.new(time_constant_at(slowest.float_seconds(), F64(index - reach)))
   })
 
-  Bank { fits, line: RunningFit.new(line_time_constant), reading_count: 1 }
+  Bank { fits, line: RunningFit.new(line_time_constant), second_stage, reading_count: 1 }
 }
 
-fn time_constant_at(slowest: F64, position: F64) -> F64 {
+pub fn time_constant_at(slowest: F64, position: F64) -> F64 {
   slowest * (-position / F64(fits_per_halving)).exp2()
 }
 
+pub fn position_of(slowest: F64, time_constant: F64) -> F64 {
+  F64(fits_per_halving) * (slowest / time_constant).log2()
+}
+
 pub fn Bank.add(edit self, seconds: F64, value: F64) {
+  if @pairs is none and @second_stage is some(bounds) {
+    @pairs = PairBank.new(@fits[reach].time_constant, bounds, seconds, @fits.size)
+  }
+
+  if edit @pairs is some(pairs) { pairs.add(@fits, @line, seconds, value) }
   for edit running in @fits { running.add(seconds, value) }
   @line.add(seconds, value)
   @reading_count += 1
@@ -53,6 +71,7 @@ pub type Solution {
   best_position: F64,
   pub readonly best: Fit,
   pub readonly line: Fit,
+  pub readonly pairs: PairSolution?,
   pub readonly level_error: F64,
   pub readonly reading_count: Int,
 }
@@ -62,11 +81,13 @@ pub fn Bank.solve(self) -> Solution {
   fits = @fits.map(running => running.solve())
   best_position = find_best(fits)
   best = interpolate(fits, best_position)
+  pairs = @pairs?.solve(@fits, fits, @line)
   Solution {
     fits,
     best_position,
     best,
     line: @line.solve(),
+    pairs,
     level_error: @line.level_error(),
     reading_count: @reading_count,
   }
@@ -181,7 +202,7 @@ fn interpolate(fits: [Fit], position: F64) -> Fit {
   Fit { time_constant, start, rise, error, roughness, leverage }
 }
 
-fn lagrange_weight(node: Int, offset: F64) -> F64 {
+pub fn lagrange_weight(node: Int, offset: F64) -> F64 {
   var numerator = 1.0, denominator = 1.0
   for other in 0..2 * reach {
     if other != node {

@@ -18,6 +18,9 @@ pub type Resolution = F64 where 0.0 <= it <= largest_value
 pub type TimeConstant = Duration where it > 0s
 pub type ReadingCount = Int where it >= 1
 
+// The least and the greatest time constant that a second stage may have.
+pub data Bounds { least: TimeConstant, greatest: TimeConstant } where least <= greatest
+
 pub data Settings {
   // The widest range that counts as agreement, in the readings' own unit.
   tolerance: Tolerance,

@@ -1,0 +1,194 @@
+// Running fits for curves of two stages, which pair up the fits of a bank.
+//
+// Each row has the pairs whose time constants are in one ratio, for every second stage within the
+// bounds. Row 0 has the ratio 2, and each further row moves the first stage on by one position. The
+// pairs in between are interpolated, as the bank's fits are.
+//
+// Readings pin down the speed of a large stage, so the plausible pairs lie in a thin valley where
+// that speed is fixed. Both speeds change along a row, so it crosses the valley of either stage.
+
+import ./bank { fits_per_halving, lagrange_weight, position_of, reach, time_constant_at }
+import ./curve { Curve }
+import ./fit { Fit, RunningFit }
+import ./pair { Change, PairFit, RunningPair }
+import ./search { Cost, survey }
+import ./settling { Bounds }
+
+// A first stage is over after this many time constants. All that are over by the second reading
+// fit alike, so the rows stop there.
+const time_constants_to_finish = 32.0
+
+// How many evenly spaced rows stand for all of those that have a pair within a bound.
+const sample_count = 16
+
+type Layout {
+  slowest: F64,
+  // The bank's position at which the rows begin, and from there, those of the bounds.
+  origin: Int,
+  slow: F64,
+  fast: F64,
+  last_row: Int,
+}
+
+// The drifts pair each of the bank's fits with a straight line, in place of a second stage.
+pub type PairBank { layout: Layout, rows: List<List<RunningPair>>, drifts: List<RunningPair> }
+
+// `gap` is the time between the first two readings, and `fit_count` is the size of the bank.
+pub fn PairBank.new(slowest: F64, bounds: Bounds, gap: F64, fit_count: Size) -> PairBank {
+  slow = position_of(slowest, bounds.greatest.float_seconds())
+  fast = position_of(slowest, bounds.least.float_seconds())
+  finished = position_of(slowest, gap / time_constants_to_finish)
+  origin = whole(slow.floor())
+  layout = Layout {
+    slowest,
+    origin,
+    slow: slow - F64(origin),
+    fast: fast - F64(origin),
+    last_row: max(whole(finished.ceil()) - origin - fits_per_halving, 0),
+  }
+
+  row = List.filled(whole(layout.fast.ceil()) + 2 * reach + 1, RunningPair.new())
+  PairBank {
+    layout,
+    rows: List.filled(layout.last_row + 2 * reach + 1, row),
+    drifts: List.filled(fit_count, RunningPair.new()),
+  }
+}
+
+fn whole(position: F64) -> Int { position.to_int() else panic("a position is small") }
+
+// Returns where a pair's first stage is in the bank, given its row's index and its second stage's.
+// The bank's last fit is over before any second reading, so it stands for all that are faster.
+fn first_index(row: Int, second: Int, fit_count: Size) -> Int {
+  min(second + fits_per_halving + row - reach, fit_count - 1)
+}
+
+// The running fits don't have the reading yet.
+pub fn PairBank.add(edit self, fits: [RunningFit], line: RunningFit, seconds: F64, value: F64) {
+  changes = fits.map(running => Change.of(running, seconds, value))
+  origin = @layout.origin
+  for row, edit pairs in @rows {
+    for column, edit pair in pairs {
+      second = origin + column
+      pair.add(changes[first_index(row, second, fits.size)], changes[second])
+    }
+  }
+
+  line_change = Change.of(line, seconds, value)
+  for first, edit pair in @drifts { pair.add(changes[first], line_change) }
+}
+
+// What the pairs make of the readings so far.
+pub type PairSolution {
+  grid: Grid,
+  pub readonly best: Curve,
+  // The best curve that has a first stage and then a steady drift.
+  pub readonly drift: Curve,
+}
+
+type Grid { layout: Layout, rows: List<List<PairFit>> }
+
+// `solved` has the solution of each running fit.
+pub fn PairBank.solve(self, fits: [RunningFit], solved: [Fit], line: RunningFit) -> PairSolution {
+  rows = List.filled_by(@rows.size, row => {
+    List.filled_by(@rows[row].size, column => {
+      second = @layout.origin + column
+      @rows[row][column].solve(
+        fits[first_index(row, second, fits.size)],
+        fits[second],
+        solved[second],
+      )
+    })
+  })
+
+  grid = Grid { layout: @layout, rows }
+  best = grid.cheapest_in_row(grid.cheapest_row(by_error), by_error)
+
+  line_fit = line.solve()
+  drifts = List.filled_by(fits.size, first => @drifts[first].solve(fits[first], line, line_fit))
+  position = survey(0.0, F64(drifts.size - 2 * reach - 1), at => by_error(interpolate(drifts, at)))
+  first = time_constant_at(@layout.slowest, position)
+  PairSolution { grid, best, drift: interpolate(drifts, position).curve(first, line.time_constant) }
+}
+
+// Returns curves that are within the bound: the best, the two that allow the lowest and the highest
+// final value, and the best of each row in a spread between those two.
+pub fn PairSolution.curves_within(self, max_error: F64) -> List<Curve> {
+  if @best.error() > max_error { return [] }
+
+  lowest = @grid.cheapest_row(fit => by_final_value(fit, 1.0, max_error))
+  highest = @grid.cheapest_row(fit => by_final_value(fit, -1.0, max_error))
+  var curves = List.filled_by(sample_count, index => {
+    share = (F64(index) + 0.5) / F64(sample_count)
+    @grid.cheapest_in_row(lowest + share * (highest - lowest), by_error)
+  })
+
+  curves.push(@grid.cheapest_in_row(lowest, fit => by_final_value(fit, 1.0, max_error)))
+  curves.push(@grid.cheapest_in_row(highest, fit => by_final_value(fit, -1.0, max_error)))
+  [@best] + curves.filter(curve => curve.error() <= max_error)
+}
+
+fn by_error(fit: PairFit) -> Cost { (fit.error, 0.0) }
+
+// Pairs within the bound cost the least that `sign` times their final value can be. The rest cost
+// more, by their errors, which leads a search into a valley that's too thin to hit by chance.
+fn by_final_value(fit: PairFit, sign: F64, max_error: F64) -> Cost {
+  if fit.error > max_error { return (fit.error - max_error, 0.0) }
+
+  curve = fit.curve(0.0, 0.0)
+  (0.0, sign * curve.final_value() - curve.fit.margin(max_error))
+}
+
+fn Grid.cheapest_row(self, cost_of: fn(PairFit) -> Cost) -> F64 {
+  survey(0.0, F64(@layout.last_row), row => {
+    (_, fit) = @search_row(row, fit => cost_of(fit))
+    cost_of(fit)
+  })
+}
+
+fn Grid.cheapest_in_row(self, row: F64, cost_of: fn(PairFit) -> Cost) -> Curve {
+  (column, fit) = @search_row(row, fit => cost_of(fit))
+  second = F64(@layout.origin) + column
+  first = second + F64(fits_per_halving) + row
+  fit.curve(time_constant_at(@layout.slowest, first), time_constant_at(@layout.slowest, second))
+}
+
+// Returns the position along the row that has the least cost, and the fit there.
+fn Grid.search_row(self, row: F64, cost_of: fn(PairFit) -> Cost) -> (F64, PairFit) {
+  stencil = Stencil.at(row)
+  fits = List.filled_by(@rows[0].size, column => stencil.blend(index => @rows[index][column]))
+  column = survey(@layout.slow, @layout.fast, at => cost_of(interpolate(fits, at)))
+  (column, interpolate(fits, column))
+}
+
+fn interpolate(fits: [PairFit], position: F64) -> PairFit {
+  Stencil.at(position).blend(index => fits[index])
+}
+
+// The weight that each fit around a position has in the polynomial through them.
+type Stencil { first: Int, weights: [F64; 2 * reach] }
+
+fn Stencil.at(position: F64) -> Stencil {
+  below = whole(position.floor())
+  offset = position - F64(below) + F64(reach - 1)
+  var weights = [0.0; 2 * reach]
+  for node in 0..2 * reach { weights[node] = lagrange_weight(node, offset) }
+  Stencil { first: below + 1, weights }
+}
+
+fn Stencil.blend(self, fit_at: fn(Int) -> PairFit) -> PairFit {
+  var sum = PairFit {}
+  for node, weight in @weights {
+    fit = fit_at(@first + node)
+    sum.start += weight * fit.start
+    sum.first_rise += weight * fit.first_rise
+    sum.second_rise += weight * fit.second_rise
+    sum.error += weight * fit.error
+    sum.roughness += weight * fit.roughness
+    sum.leverage += weight * fit.leverage
+  }
+
+  // Leverage drops sharply where two stages become too alike, and the polynomial can overshoot.
+  sum.leverage = max(sum.leverage, 0.0)
+  sum
+}

@@ -1,0 +1,84 @@
+import random
+import ./bank { Bank }
+import ./fit { progress }
+
+const usual = Bounds { least: 20s, greatest: 80s }
+
+fn solve_exact_curve(bounds: Bounds, height: fn(F64) -> F64) -> PairSolution {
+  var bank = Bank.new(1h, bounds)
+  for step in 1..=100 { bank.add(F64(step), height(F64(step))) }
+  bank.solve().pairs else panic("it has bounds")
+}
+
+test "the best pair has the true speeds and sizes, though no running pair does" {
+  (first, second) = each((0.7, 20.0), (3.0, 41.0), (10.0, 20.0), (40.0, 80.0), (2.0, 80.0))
+  (first_rise, second_rise) = each((11.0, 2.0), (-0.5, 20.0), (15.0, -2.0))
+  best = solve_exact_curve(usual, t => {
+    first_rise * progress(t, first) + second_rise * progress(t, second)
+  }).best
+
+  expect best.stages() is [fast, slow]
+    and (fast.time_constant.float_seconds() / first).is_near(1.0, 1e-3)
+    and (slow.time_constant.float_seconds() / second).is_near(1.0, 1e-3)
+    and fast.size.is_near(first_rise, 0.01)
+    and slow.size.is_near(second_rise, 0.01)
+}
+
+test "the second stage stays within the bounds, and the first at half of it or less" {
+  (first, second) = each((3.0, 10.0), (3.0, 200.0), (30.0, 40.0))
+  bounds = each(usual, Bounds { least: 40s, greatest: 40s })
+  solution = solve_exact_curve(bounds, t => 5.0 * progress(t, first) + 5.0 * progress(t, second))
+  for curve in solution.curves_within(10.0 * solution.best.error() + 0.01) {
+    expect curve.stages() is [fast, slow]
+      and bounds.least <= slow.time_constant <= bounds.greatest
+      and fast.time_constant * 2 <= slow.time_constant + 1us
+  }
+}
+
+test "the best drift follows a first stage and then a straight line" {
+  first = each(0.8, 3.0, 500.0)
+  drift = solve_exact_curve(usual, t => 11.0 * progress(t, first) + 0.02 * t).drift
+  expect drift.error().is_near(0.0, 1e-8)
+  expect drift.value_at(150.0).is_near(11.0 * progress(150.0, first) + 3.0, 1e-3)
+}
+
+// Fits the readings, which follow (0, 0), with one pair of time constants.
+fn fit_directly(readings: [(F64, F64)], first_seconds: F64, second_seconds: F64) -> Curve {
+  var first = RunningFit.new(first_seconds), second = RunningFit.new(second_seconds)
+  var pair = RunningPair.new()
+  for (seconds, y) in readings {
+    pair.add(Change.of(first, seconds, y), Change.of(second, seconds, y))
+    first.add(seconds, y)
+    second.add(seconds, y)
+  }
+
+  pair.solve(first, second, second.solve()).curve(first_seconds, second_seconds)
+}
+
+test "an interpolated pair matches one that was run at those speeds" (seed: u32) {
+  var rng = random.new(seed), bank = Bank.new(1h, usual), readings = List<(F64, F64)>()
+  second = 20.0 * 4.0.pow(rng.float())
+  first = second / 2.0 / 100.0.pow(rng.float())
+  (first_rise, second_rise) = (rng.normal(), rng.normal())
+  usual_gap = 0.001 * 10_000.0.pow(rng.float())
+  noise = 10.0.pow(-6.0 * rng.float())
+  var seconds = 0.0
+  for _ in 0..rng.between(5, 200) {
+    seconds += usual_gap * (0.1 + rng.float())
+    value = first_rise * progress(seconds, first) + second_rise * progress(seconds, second)
+    readings.push((seconds, value + noise * rng.normal()))
+  }
+
+  for (at, value) in readings { bank.add(at, value) }
+  solution = bank.solve()
+  pairs = solution.pairs else panic("it has bounds")
+  for found in pairs.curves_within(2.0 * pairs.best.error() + solution.error_blur()) {
+    fast = found.first else panic("a pair has two stages")
+    expected = fit_directly(readings, fast.time_constant, found.fit.time_constant)
+    expect found.error().is_near(expected.error(), solution.error_blur())
+    expect found.fit.roughness.is_near(expected.fit.roughness, solution.error_blur())
+    expect (found.fit.leverage / expected.fit.leverage).is_near(1.0, 1e-6)
+    expect found.final_value()
+      .is_near(expected.final_value(), (solution.error_blur() * expected.fit.leverage).sqrt())
+  }
+}
