@@ -5,7 +5,9 @@
 // are interpolated. A position names any of them: 0 is the slowest, and each step of 1 is the next
 // running fit.
 
-import ./fit { Fit, RunningFit }
+import ./curve { Curve }
+import ./fit { Fit, RunningFit, curve_parameters }
+import ./pair { pair_parameters }
 import ./pair_bank { PairBank, PairSolution }
 import ./search { find_least, search_steps }
 import ./settling { Bounds }
@@ -69,6 +71,7 @@ pub fn Bank.add(edit self, seconds: F64, value: F64) {
 pub type Solution {
   fits: List<Fit>,
   best_position: F64,
+  // This is the best fit of one stage.
   pub readonly best: Fit,
   pub readonly line: Fit,
   pub readonly pairs: PairSolution?,
@@ -97,9 +100,21 @@ pub fn Solution.slowest(self) -> Fit { @fits[reach] }
 
 pub fn Solution.fastest(self) -> Fit { @fits[@fits.size - reach - 1] }
 
+// Returns how many readings one of its curves can pass through exactly.
+pub fn Solution.parameter_count(self) -> Int {
+  if @pairs is none { curve_parameters } else { pair_parameters }
+}
+
+// Returns the best curve, of one stage or two.
+pub fn Solution.best_curve(self) -> Curve {
+  if @pairs is some(pairs) and pairs.best.error() < @best.error { return pairs.best }
+  Curve { fit: @best }
+}
+
 // Returns the best curve, or the straight line if that follows the readings more closely.
-pub fn Solution.closest(self) -> Fit {
-  if @line.error < @best.error { @line } else { @best }
+pub fn Solution.closest(self) -> Curve {
+  best = @best_curve()
+  if @line.error < best.error() { Curve { fit: @line } } else { best }
 }
 
 // Returns the error of a straight line, or that of the slowest curve if it's less. That one stands

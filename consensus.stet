@@ -1,9 +1,9 @@
 // Decides which of the bank's fits are plausible, and what they predict together.
 
 import ./bank { Solution }
-import ./curve { to_duration }
-import ./fit { Fit, curve_parameters }
-import ./history { History }
+import ./curve { Curve, to_duration }
+import ./fit { Fit }
+import ./history { History, RuledOut }
 
 // A fit is plausible if it's within this many standard errors of the best. That's more than one
 // look would need, since the fits are looked at after every reading.
@@ -24,7 +24,7 @@ pub data Estimate {
   // The lowest and the highest final value that a plausible curve has.
   low: F64,
   high: F64,
-  // How long after the latest reading the curve comes within the tolerance of its final value.
+  // How long after the latest reading the curve is within the tolerance for good.
   time_left: Duration,
 }
 
@@ -36,8 +36,15 @@ pub spec fn Estimate.has_range(self) -> Bool { not (@high - @low).is_nan() }
 pub spec fn Estimate.holds_its_value(self) -> Bool { @value.is_nan() or @low <= @value <= @high }
 
 // A plausible fit, and how far its final value could move before it stopped being plausible.
-type Candidate { fit: Fit, value: F64, low: F64, high: F64, weight: F64 }
+type Candidate { curve: Curve, value: F64, low: F64, high: F64, weight: F64 }
   claim not @high < @low
+
+fn Candidate.of(curve: Curve, best: Curve, max_error: F64, origin: F64) -> Candidate {
+  value = origin + curve.final_value()
+  margin = curve.fit.margin(max_error)
+  weight = likelihood(curve.error() - best.error(), max_error - best.error())
+  Candidate { curve, value, low: value - margin, high: value + margin, weight }
+}
 
 pub type Consensus {
   candidates: List<Candidate>,
@@ -57,9 +64,9 @@ pub fn Consensus.of(
   origin: F64,
   resolution: F64,
 ) -> Consensus? {
-  if solution.reading_count <= curve_parameters { return none }
+  if solution.reading_count <= solution.parameter_count() { return none }
 
-  best = solution.best
+  best = solution.best_curve()
   by_noise = curve_noise_bound(solution, history)
   by_rounding = rounding_bound(solution, resolution)
   max_error = max(by_noise, by_rounding)
@@ -71,49 +78,82 @@ pub fn Consensus.of(
     none => (solution.slow_edge(max_error), max_error)
   }
 
-  candidates = solution.fits_within(max_error, slow).map(fit => {
-    value = origin + fit.final_value()
-    margin = fit.margin(max_error)
-    weight = likelihood(fit.error - best.error, max_error - best.error)
-    Candidate { fit, value, low: value - margin, high: value + margin, weight }
-  })
+  has_one_stage = may_have_one_stage(solution, history, resolution)
+  fits = if has_one_stage { solution.fits_within(max_error, slow) } else { List<Fit>() }
+  var candidates = fits.map(fit => Candidate.of(Curve { fit }, best, max_error, origin))
+  if solution.pairs is some(pairs) {
+    curves = pairs.curves_within(max_error)
+    candidates.append(curves.map(curve => Candidate.of(curve, best, max_error, origin)))
+  }
 
   may_be_straight = solution.straight_error() <= max_straight_error
 
   // The noise is judged from the closest fit. A straight line that fits badly would overstate it,
   // and a series that has plainly moved could then pass for level.
+  closest = solution.closest().fit
   is_level_with_noise =
-    solution.level_error <= noise_bound(solution, history, solution.closest(), freedom(solution))
+    solution.level_error <= noise_bound(solution, history, closest, freedom(solution))
   is_level_with_rounding = solution.level_error <= by_rounding and not history.may_be_moving
 
   // A jump is a matter of single readings, so residuals that drift together don't widen its bound.
-  max_jump_error = noise_bound(solution, history, best, freedom(solution)) + resolution * resolution
+  max_jump_error =
+    noise_bound(solution, history, solution.best, freedom(solution)) + resolution * resolution
   Consensus {
     candidates,
     may_be_straight,
     is_sloping: not is_level_with_noise and not is_level_with_rounding,
-    is_only_a_jump: not may_be_straight and solution.fastest().error <= max_jump_error,
+    is_only_a_jump: has_one_stage
+      and not may_be_straight
+      and solution.fastest().error <= max_jump_error,
   }
 }
 
 // If these readings rule out a straight line, returns the slowest plausible fit's position.
 pub fn slowest_plausible(solution: Solution, history: History, resolution: F64) -> F64? {
-  if solution.reading_count <= curve_parameters { return none }
+  if solution.reading_count <= solution.parameter_count() { return none }
 
-  max_error = max(curve_noise_bound(solution, history), rounding_bound(solution, resolution))
+  max_error = plausible_bound(solution, history, resolution)
   if solution.straight_error() > max_error { solution.slow_edge(max_error) } else { none }
 }
 
-fn freedom(solution: Solution) -> F64 { F64(solution.reading_count - curve_parameters) }
+pub fn ruled_out(solution: Solution, history: History, resolution: F64) -> RuledOut {
+  if solution.pairs is none or solution.reading_count <= solution.parameter_count() {
+    return RuledOut {}
+  }
+
+  RuledOut { one_stage: solution.best.error > plausible_bound(solution, history, resolution) }
+}
+
+// As with a slow fit, only the bound on noise can bring one stage back once it's been ruled out.
+fn may_have_one_stage(solution: Solution, history: History, resolution: F64) -> Bool {
+  if solution.pairs is none { return true }
+  if history.ruled_out.one_stage {
+    solution.best.error <= curve_noise_bound(solution, history)
+  } else {
+    solution.best.error <= plausible_bound(solution, history, resolution)
+  }
+}
+
+// Returns the best curve of one stage if that's plausible, and otherwise the best of two.
+pub fn simplest_curve(solution: Solution, history: History, resolution: F64) -> Curve {
+  if may_have_one_stage(solution, history, resolution) {
+    Curve { fit: solution.best }
+  } else {
+    solution.best_curve()
+  }
+}
+
+fn freedom(solution: Solution) -> F64 { F64(solution.reading_count - solution.parameter_count()) }
 
 // Residuals that drift together, from a filtered sensor or a curve of the wrong shape, say less
 // than their number suggests. This discounts them by the Durbin-Watson statistic, which is 2 for
 // independent noise and falls toward 0 as they get smoother.
 fn independent_residuals(solution: Solution) -> F64 {
   all = freedom(solution)
-  if solution.best.error <= solution.error_blur() { return all }
+  best = solution.best_curve().fit
+  if best.error <= solution.error_blur() { return all }
 
-  durbin_watson = min(solution.best.roughness / solution.best.error, 2.0)
+  durbin_watson = min(best.roughness / best.error, 2.0)
   max(all * durbin_watson / (4.0 - durbin_watson), min(all, least_freedom))
 }
 
@@ -126,7 +166,11 @@ fn noise_bound(solution: Solution, history: History, fit: Fit, residual_count: F
 }
 
 fn curve_noise_bound(solution: Solution, history: History) -> F64 {
-  noise_bound(solution, history, solution.best, independent_residuals(solution))
+  noise_bound(solution, history, solution.best_curve().fit, independent_residuals(solution))
+}
+
+fn plausible_bound(solution: Solution, history: History, resolution: F64) -> F64 {
+  max(curve_noise_bound(solution, history), rounding_bound(solution, resolution))
 }
 
 // Returns the error that rounding alone could give the true curve. Rounding needn't average out, as
@@ -160,7 +204,7 @@ pub fn Consensus.estimate(self, seconds: F64, tolerance: F64) -> Estimate? {
 
   // Only rounding could take a mean outside the range.
   value = (low + @weighted_mean(candidate => candidate.value - low)).clamp(low, high)
-  seconds_left = @weighted_mean(candidate => candidate.fit.seconds_left(seconds, tolerance))
+  seconds_left = @weighted_mean(candidate => candidate.curve.seconds_left(seconds, tolerance))
   Estimate { value, low, high, time_left: to_duration(seconds_left) }
 }
 

@@ -7,6 +7,9 @@
 import ./curve { Curve, Decay }
 import ./fit { Fit, Products, RunningFit, progress }
 
+// A pair has a start, and a rise and a speed for each stage.
+pub const pair_parameters = 5
+
 // Stages that differ by less than this share of their squares can't be told apart by an F64. The
 // first then gets no size, and the curve is the second's own fit.
 const least_difference = 1e-20

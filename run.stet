@@ -1,8 +1,8 @@
 // The readings since the latest restart, and what they predict.
 
 import ./bank { Bank, Solution }
-import ./consensus { Consensus, Estimate, slowest_plausible }
-import ./curve { Curve, Stage }
+import ./consensus { Consensus, Estimate, ruled_out, simplest_curve, slowest_plausible }
+import ./curve { Stage }
 import ./disturbance { Verdict, Watch }
 import ./history { History }
 import ./noise { Noise }
@@ -33,7 +33,8 @@ pub type Run {
 }
 
 pub fn Run.new(first: Reading, settings: Settings) -> Run {
-  Run { first, latest: first, bank: Bank.new(settings.slowest), noise: Noise.new(first) }
+  bank = Bank.new(settings.slowest, settings.second_stage)
+  Run { first, latest: first, bank, noise: Noise.new(first) }
 }
 
 // The reading has to be later than the latest one. Returns false if the run has to start again.
@@ -67,10 +68,10 @@ pub fn Run.add(edit self, reading: Reading, settings: Settings) -> Bool {
   verdict is not :disturbed and not began_with_jump
 }
 
-pub fn Run.stages(self) -> List<Stage> {
+pub fn Run.stages(self, settings: Settings) -> List<Stage> {
   if @estimate is none { return [] }
   solution = @solution else panic("an estimate comes from a solution")
-  Curve { fit: solution.best }.stages()
+  simplest_curve(solution, @history, settings.resolution).stages()
 }
 
 fn Run.consensus(self, settings: Settings) -> Consensus? {
@@ -114,6 +115,7 @@ fn Run.fit_unless_off_curve(edit self, reading: Reading, settings: Settings) -> 
     @history.rule_out_slower_than(position)
   }
 
+  @history.rule_out(ruled_out(solution, @history, settings.resolution))
   @bank = bank
   @solution = solution
   :on_curve

@@ -31,7 +31,9 @@ pub data Settings {
   required_readings: ReadingCount = 5,
   // The time constant of the slowest curve. Anything as slow as this has no visible limit.
   slowest: TimeConstant = 1h,
-}
+  // For a process that may settle in two stages, what the slower one's time constant can be.
+  second_stage: Bounds? = none,
+} where second_stage is not some(bounds) or bounds.greatest < slowest
 
 pub type Estimate = consensus.Estimate
 pub type Stage = curve.Stage
@@ -135,8 +137,9 @@ pub fn Predictor.prediction(self) -> Prediction {
   }
 }
 
-// Returns the stages of the best curve, fastest first. There are none while no limit is visible.
-pub fn Predictor.stages(self) -> List<Stage> { @run?.stages() else [] }
+// Returns the stages of the best curve, fastest first. There are two only if no curve of one stage
+// is plausible, and none while no limit is visible.
+pub fn Predictor.stages(self) -> List<Stage> { @run?.stages(@settings) else [] }
 
 // Returns the time of the first reading since the latest restart, or none if there hasn't been one.
 pub fn Predictor.started_at(self) -> Duration? { @run?.first.at }

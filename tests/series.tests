@@ -1,8 +1,21 @@
 // Helpers that make up readings, and feed them to a predictor.
 import random
-import settling { Prediction, Predictor, Settings }
+import settling { Bounds, Prediction, Predictor, Settings, Stage }
 
 pub const thermometer = Settings { tolerance: 0.2, resolution: 0.01 }
+
+// A thermometer that allows a second stage with a time constant from `least` to `greatest`.
+pub fn staged(least: Duration = 20s, greatest: Duration = 80s) -> Settings {
+  Settings { ..thermometer, second_stage: Bounds { least, greatest } }
+}
+
+// The share of a stage that's still to come after `t` seconds.
+pub fn left(t: F64, time_constant: F64) -> F64 { (-t / time_constant).exp() }
+
+pub fn is_about(stage: Stage, seconds: F64, size: F64) -> Bool {
+  (stage.time_constant.float_seconds() / seconds).is_near(1.0, 0.02)
+    and (stage.size / size).is_near(1.0, 0.02)
+}
 
 pub fn decay(from: F64, to: F64, time_constant: F64, second: Int) -> F64 {
   to + (from - to) * (F64(-second) / time_constant).exp()

@@ -1,13 +1,15 @@
 // The defaults and the limits that README.md promises.
+import sim
+import tasks
 import settling {
   BadReading, Predictor, ReadingCount, Resolution, Settings, TimeConstant, Tolerance,
 }
-import ./series { decay, predictions_for, thermometer }
+import ./series { decay, predictions_for, staged, thermometer }
 
 const exact = Settings { tolerance: 0.2, resolution: 0.0 }
 
-test "the defaults are five readings and an hour" {
-  expect exact.required_readings == 5 and exact.slowest == 1h
+test "the defaults are five readings and an hour, and no second stage" {
+  expect exact.required_readings == 5 and exact.slowest == 1h and exact.second_stage is none
 }
 
 test "a curve has a limit if it's just faster than `slowest`, and none if it's just slower" {
@@ -35,6 +37,19 @@ test "a setting that's out of range can't be made" {
 
   expect ReadingCount.of(0) is none and ReadingCount.of(1) is not none
   expect TimeConstant.of(0s) is none and TimeConstant.of(1us) is not none
+}
+
+// Making one panics, as it does for any other setting that's out of range.
+fn accepts_bounds(least: Duration, greatest: Duration) -> Bool {
+  _ = tasks.isolated(() => staged(least, greatest)) catch _ { return false }
+  true
+}
+
+test "bounds have to be in order, above zero and below `slowest`" {
+  sim.allow_panics(4)
+  expect not accepts_bounds(80s, 20s) and not accepts_bounds(20s, 1h)
+  expect not accepts_bounds(0s, 20s) and not accepts_bounds(-1s, 20s)
+  expect accepts_bounds(40s, 40s) and accepts_bounds(1us, 1h - 1us)
 }
 
 test "a value can be as large as 1e100, and no larger" {

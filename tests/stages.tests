@@ -1,10 +1,5 @@
-import settling { Predictor, Stage }
-import ./series { decay, feed, measured, thermometer, warming }
-
-fn is_about(stage: Stage, seconds: F64, size: F64) -> Bool {
-  (stage.time_constant.float_seconds() / seconds).is_near(1.0, 0.02)
-    and (stage.size / size).is_near(1.0, 0.02)
-}
+import settling { Predictor }
+import ./series { decay, feed, is_about, measured, thermometer, warming }
 
 test "a plain curve has one stage, whose size is negative for a fall" {
   to = each(37.0, 4.0)

@@ -1,0 +1,126 @@
+// Probes that settle in two stages, read twice a second for five minutes and rounded to 0.01.
+import settling { Prediction, Predictor, Settings, Stage }
+import ./series { is_about, left, staged, thermometer }
+
+// What the predictor says after one reading.
+data Answer { prediction: Prediction, stages: List<Stage>, started_at: Duration? }
+
+fn watch(settings: Settings, probe: fn(F64) -> F64, from: Duration = 0s) -> List<Answer> {
+  var predictor = Predictor.new(settings)
+  List.filled_by((300s - from) / 500ms + 1, index => {
+    at = from + 500ms * index
+    prediction = predictor.add(at, probe(at.float_seconds()).round_to(2))
+    Answer { prediction, stages: predictor.stages(), started_at: predictor.started_at() }
+  })
+}
+
+fn as_of(answers: [Answer], at: Duration) -> Answer { answers[at / 500ms] }
+
+fn never_restarts_or_misses(answers: [Answer]) -> Bool {
+  answers.all(answer => {
+    answer.started_at == 0s
+      and (answer.prediction.estimate() is not some(range) or range.low <= 37.0 <= range.high)
+  })
+}
+
+fn stays_ready_from(answers: [Answer], at: Duration) -> Bool {
+  answers[at / 500ms..].all(answer => answer.prediction is :ready(_))
+}
+
+fn creeping(t: F64) -> F64 { 37.0 - 12.5 * left(t, 2.0) - 0.5 * left(t, 60.0) }
+
+// These figures were recorded before there was a setting for a second stage.
+test "without the setting, a probe that creeps is announced early, as it always was" {
+  answers = watch(thermometer, creeping)
+  expect as_of(answers, 5s).prediction is :tentative(_)
+  expect as_of(answers, 5.5s).prediction is :ready(estimate)
+    and estimate.value.is_near(36.547_200_415, 1e-7)
+    and estimate.low.is_near(36.528_870_908, 1e-7)
+    and estimate.high.is_near(36.565_627_069, 1e-7)
+    and estimate.time_left.ms() == 2796
+
+  expect as_of(answers, 300s).started_at == 21.5s
+  expect answers.all(answer => answer.stages.size <= 1)
+}
+
+test "with the setting, a probe that creeps is only ready once it's right" {
+  answers = watch(staged(), creeping)
+  expect never_restarts_or_misses(answers) and stays_ready_from(answers, 120s)
+}
+
+// This is itself only close from 92.1 s on.
+fn lagging(t: F64) -> F64 { 37.0 - 11.0 * left(t, 3.0) - 2.0 * left(t, 40.0) }
+
+test "the answer comes before the probe is close, and sooner with narrower bounds" {
+  (settings, ready_at) = each((staged(), 80s), (staged(40s, 40s), 35s))
+  answers = watch(settings, lagging)
+  expect never_restarts_or_misses(answers) and stays_ready_from(answers, ready_at)
+}
+
+test "a whole run with wide bounds shows both stages" {
+  answers = watch(staged(5s, 10m), lagging)
+  expect never_restarts_or_misses(answers)
+  expect as_of(answers, 300s).stages is [first, second]
+    and is_about(first, 3.0, 11.0)
+    and is_about(second, 40.0, 2.0)
+}
+
+test "a probe with one stage never shows two" {
+  answers = watch(each(thermometer, staged()), t => 37.0 - 13.0 * left(t, 10.0))
+  expect never_restarts_or_misses(answers) and stays_ready_from(answers, 80s)
+  expect answers.all(answer => answer.stages.size <= 1)
+  expect as_of(answers, 300s).stages is [only] and is_about(only, 10.0, 13.0)
+}
+
+test "a probe that overshoots isn't close until it has come back" {
+  answers = watch(staged(), t => 37.0 - 15.0 * left(t, 3.0) + 2.0 * left(t, 40.0))
+  expect never_restarts_or_misses(answers)
+  expect as_of(answers, 70s).prediction.estimate() is some(estimate)
+    and estimate.time_left.float_seconds().is_near(22.1, 5.0)
+
+  expect as_of(answers, 300s).stages is [first, second]
+    and is_about(first, 3.0, 15.0)
+    and is_about(second, 40.0, -2.0)
+}
+
+fn moved(t: F64) -> F64 {
+  u = t - 120.0
+  if u <= 0.0 { lagging(t) } else { 30.0 + 6.0 * left(u, 3.0) + 0.9 * left(u, 40.0) }
+}
+
+test "a probe that's moved restarts, and then goes as a new predictor with that setting does" {
+  answers = watch(staged(), moved)
+  expect as_of(answers, 120s).prediction is :ready(_)
+  expect as_of(answers, 120.5s) is Answer { prediction: :no_visible_limit, stages: [], .. }
+
+  start = as_of(answers, 123s).started_at else panic("it has readings")
+  expect start > 120s and answers[start / 500ms..] == watch(staged(), moved, from: start)
+  expect as_of(answers, 300s).prediction is :ready(estimate)
+    and estimate.low <= 30.0 <= estimate.high
+  expect as_of(answers, 300s).stages.size == 2
+}
+
+test "a lone spike is left out, whichever stage it comes in" {
+  (spike_at, spike) = each((6.0, 5.0), (40.0, -0.3), (100.0, 1e30))
+  answers = watch(staged(), t => lagging(t) + if t == spike_at { spike } else { 0.0 })
+  expect never_restarts_or_misses(answers) and stays_ready_from(answers, 103s)
+  expect as_of(answers, 1s * spike_at.to_int_clamped()).prediction is :no_visible_limit
+  expect as_of(answers, 300s).stages is [_, second] and is_about(second, 40.0, 2.0)
+}
+
+test "with the setting, an exactly level series has a limit from its sixth reading" {
+  answers = watch(Settings { ..staged(), resolution: 0.0 }, _ => 21.5, from: 297.5s)
+  expect answers[..5].all(answer => answer.prediction is :no_visible_limit)
+  expect answers[5].prediction is :tentative(estimate) and estimate.value == 21.5
+}
+
+test "the setting outlives a call to restart" {
+  var predictor = Predictor.new(staged())
+  _ = predictor.add(1h, 5.0)
+  predictor.restart()
+  for second in 0..60 {
+    _ = predictor.add(1s * second, lagging(F64(second)).round_to(2))
+  }
+
+  expect predictor.stages().size == 2
+}
