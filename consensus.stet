@@ -51,6 +51,7 @@ pub type Consensus {
   // Whether a straight line is plausible, or the slowest curve.
   may_be_straight: Bool,
   is_sloping: Bool,
+  may_be_drifting: Bool,
   // Whether all of the movement may have come between the first two readings. That's also how a
   // glitch in the first one looks, so it says nothing about where the rest are heading.
   pub readonly is_only_a_jump: Bool,
@@ -102,6 +103,7 @@ pub fn Consensus.of(
     candidates,
     may_be_straight,
     is_sloping: not is_level_with_noise and not is_level_with_rounding,
+    may_be_drifting: may_be_drifting(solution, history, resolution),
     is_only_a_jump: has_one_stage
       and not may_be_straight
       and solution.fastest().error <= max_jump_error,
@@ -117,21 +119,34 @@ pub fn slowest_plausible(solution: Solution, history: History, resolution: F64) 
 }
 
 pub fn ruled_out(solution: Solution, history: History, resolution: F64) -> RuledOut {
-  if solution.pairs is none or solution.reading_count <= solution.parameter_count() {
-    return RuledOut {}
-  }
+  pairs = solution.pairs else return RuledOut {}
+  if solution.reading_count <= solution.parameter_count() { return RuledOut {} }
 
-  RuledOut { one_stage: solution.best.error > plausible_bound(solution, history, resolution) }
+  max_error = plausible_bound(solution, history, resolution)
+  RuledOut { one_stage: solution.best.error > max_error, drift: pairs.drift.error() > max_error }
 }
 
-// As with a slow fit, only the bound on noise can bring one stage back once it's been ruled out.
+// As with a slow fit, only the bound on noise can bring back a shape that has been ruled out.
+fn shape_bound(solution: Solution, history: History, resolution: F64, was_ruled_out: Bool) -> F64 {
+  if was_ruled_out { return curve_noise_bound(solution, history) }
+  plausible_bound(solution, history, resolution)
+}
+
 fn may_have_one_stage(solution: Solution, history: History, resolution: F64) -> Bool {
-  if solution.pairs is none { return true }
-  if history.ruled_out.one_stage {
-    solution.best.error <= curve_noise_bound(solution, history)
-  } else {
-    solution.best.error <= plausible_bound(solution, history, resolution)
-  }
+  solution.pairs is none
+    or solution.best.error
+      <= shape_bound(solution, history, resolution, history.ruled_out.one_stage)
+}
+
+// Whether a first stage and then a steady drift is plausible, and that stage alone isn't.
+fn may_be_drifting(solution: Solution, history: History, resolution: F64) -> Bool {
+  pairs = solution.pairs else return false
+
+  // The noise is judged from the closest fit, since curves that can't follow a drift overstate it.
+  closest = solution.closest().fit
+  by_noise = noise_bound(solution, history, closest, independent_residuals(solution, closest))
+  pairs.drift.error() <= shape_bound(solution, history, resolution, history.ruled_out.drift)
+    and solution.best.error > max(by_noise, rounding_bound(solution, resolution))
 }
 
 // Returns the best curve of one stage if that's plausible, and otherwise the best of two.
@@ -148,12 +163,11 @@ fn freedom(solution: Solution) -> F64 { F64(solution.reading_count - solution.pa
 // Residuals that drift together, from a filtered sensor or a curve of the wrong shape, say less
 // than their number suggests. This discounts them by the Durbin-Watson statistic, which is 2 for
 // independent noise and falls toward 0 as they get smoother.
-fn independent_residuals(solution: Solution) -> F64 {
+fn independent_residuals(solution: Solution, fit: Fit) -> F64 {
   all = freedom(solution)
-  best = solution.best_curve().fit
-  if best.error <= solution.error_blur() { return all }
+  if fit.error <= solution.error_blur() { return all }
 
-  durbin_watson = min(best.roughness / best.error, 2.0)
+  durbin_watson = min(fit.roughness / fit.error, 2.0)
   max(all * durbin_watson / (4.0 - durbin_watson), min(all, least_freedom))
 }
 
@@ -166,7 +180,8 @@ fn noise_bound(solution: Solution, history: History, fit: Fit, residual_count: F
 }
 
 fn curve_noise_bound(solution: Solution, history: History) -> F64 {
-  noise_bound(solution, history, solution.best_curve().fit, independent_residuals(solution))
+  best = solution.best_curve().fit
+  noise_bound(solution, history, best, independent_residuals(solution, best))
 }
 
 fn plausible_bound(solution: Solution, history: History, resolution: F64) -> F64 {
@@ -192,9 +207,9 @@ pub fn Consensus.estimate(self, seconds: F64, tolerance: F64) -> Estimate? {
   }
 
   claim if result is some(estimate) { @allows(estimate, tolerance) }
-  claim if not @may_be_straight and not @is_only_a_jump { result is not none }
+  claim if not (@may_be_straight or @may_be_drifting or @is_only_a_jump) { result is not none }
 
-  if @is_only_a_jump or (@may_be_straight and @is_sloping) { return none }
+  if @is_only_a_jump or @may_be_drifting or (@may_be_straight and @is_sloping) { return none }
 
   low = @candidates.map(candidate => candidate.low).min() else panic("the best fit is plausible")
   high = @candidates.map(candidate => candidate.high).max() else panic("the best fit is plausible")
@@ -216,8 +231,10 @@ pub spec fn Consensus.is_inside(self, estimate: Estimate) -> Bool {
 }
 
 // Readings that may be straight only get an estimate if they may be level too, and the fits agree.
+// Those that may be drifting get none.
 pub spec fn Consensus.allows(self, estimate: Estimate, tolerance: F64) -> Bool {
-  not @may_be_straight or not (@is_sloping or estimate.high - estimate.low > tolerance)
+  not @may_be_drifting
+    and (not @may_be_straight or not (@is_sloping or estimate.high - estimate.low > tolerance))
 }
 
 fn Consensus.weighted_mean(self, quantity: fn(Candidate) -> F64) -> F64 {

@@ -124,3 +124,10 @@ test "the setting outlives a call to restart" {
 
   expect predictor.stages().size == 2
 }
+
+test "a first stage and then a drift is never ready, and has no limit once the drift shows" {
+  drift = each(0.02, -0.02, 0.3)
+  answers = watch(staged(), t => 35.0 - 11.0 * left(t, 3.0) + drift * t)
+  expect answers.all(answer => answer.prediction is not :ready(_))
+  expect answers[40..].all(answer => answer.prediction is :no_visible_limit and answer.stages == [])
+}
