@@ -48,7 +48,7 @@ fn Candidate.of(curve: Curve, best: Curve, max_error: F64, origin: F64) -> Candi
 
 pub type Consensus {
   candidates: List<Candidate>,
-  // Whether a straight line is plausible, or the slowest curve.
+  // Whether a straight line is plausible, or the slowest curve, or a series that accelerates.
   may_be_straight: Bool,
   is_sloping: Bool,
   may_be_drifting: Bool,
@@ -87,7 +87,9 @@ pub fn Consensus.of(
     candidates.append(curves.map(curve => Candidate.of(curve, best, max_error, origin)))
   }
 
-  may_be_straight = solution.straight_error() <= max_straight_error
+  // Two stages can follow an accelerating series so well that a straight line isn't plausible.
+  may_be_accelerating = solution.pairs is not none and not history.ruled_out.acceleration
+  may_be_straight = solution.straight_error() <= max_straight_error or may_be_accelerating
 
   // The noise is judged from the closest fit. A straight line that fits badly would overstate it,
   // and a series that has plainly moved could then pass for level.
@@ -123,7 +125,16 @@ pub fn ruled_out(solution: Solution, history: History, resolution: F64) -> Ruled
   if solution.reading_count <= solution.parameter_count() { return RuledOut {} }
 
   max_error = plausible_bound(solution, history, resolution)
-  RuledOut { one_stage: solution.best.error > max_error, drift: pairs.drift.error() > max_error }
+
+  // No decay of one stage follows a straight or accelerating series more closely than a line does.
+  // So if one does, by more than noise or rounding explains, the series has slowed at some time.
+  by_noise = curve_noise_bound(solution, history) - solution.best_curve().error()
+  lead = solution.line.error - solution.best.error
+  RuledOut {
+    one_stage: solution.best.error > max_error,
+    drift: pairs.drift.error() > max_error,
+    acceleration: lead > max(by_noise, rounding_bound(solution, resolution)),
+  }
 }
 
 // As with a slow fit, only the bound on noise can bring back a shape that has been ruled out.

@@ -7,7 +7,7 @@ import ./bank { Solution }
 const doubtful_steps = 1.5
 
 // The shapes that some readings rule out. This is only judged if a second stage is allowed.
-pub data RuledOut { one_stage: Bool = false, drift: Bool = false }
+pub data RuledOut { one_stage: Bool = false, drift: Bool = false, acceleration: Bool = false }
 
 pub type History {
   // How much error the fits could save by bending toward any one reading. A spike gets into them if
@@ -49,4 +49,5 @@ pub fn History.rule_out_slower_than(edit self, position: F64) {
 pub fn History.rule_out(edit self, shapes: RuledOut) {
   if shapes.one_stage { @ruled_out.one_stage = true }
   if shapes.drift { @ruled_out.drift = true }
+  if shapes.acceleration { @ruled_out.acceleration = true }
 }

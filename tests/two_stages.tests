@@ -1,4 +1,5 @@
 // Probes that settle in two stages, read twice a second for five minutes and rounded to 0.01.
+import random
 import settling { Prediction, Predictor, Settings, Stage }
 import ./series { is_about, left, staged, thermometer }
 
@@ -130,4 +131,39 @@ test "a first stage and then a drift is never ready, and has no limit once the d
   answers = watch(staged(), t => 35.0 - 11.0 * left(t, 3.0) + drift * t)
   expect answers.all(answer => answer.prediction is not :ready(_))
   expect answers[40..].all(answer => answer.prediction is :no_visible_limit and answer.stages == [])
+}
+
+// It accelerates until 14.4 s.
+fn sheathed(t: F64) -> F64 { 37.0 + 6.0 * left(t, 8.0) - 22.5 * left(t, 30.0) }
+
+test "a sheathed probe has no limit while it accelerates, and is ready later" {
+  answers = watch(staged(), sheathed)
+  expect answers[..=28].all(
+    answer => answer.prediction is :no_visible_limit and answer.stages == []
+  )
+  expect never_restarts_or_misses(answers) and stays_ready_from(answers, 100s)
+}
+
+// The noise makes the rate dip, and the fits could tell the final value within seconds.
+test "nor does one whose readings are fine enough to show both stages by then" {
+  var predictor = Predictor.new(Settings { ..staged(), resolution: 0.0 }), rng = random.new(1)
+  direction = each(1.0, -1.0)
+  for index in 0..=288 {
+    at = 50ms * index
+    value = direction * sheathed(at.float_seconds()) + 2e-4 * rng.normal()
+    expect predictor.add(at, value) is :no_visible_limit
+  }
+}
+
+test "a straight or accelerating series has no limit, though two stages could follow it" {
+  settings = each(staged(), staged(5s, 10m))
+  is_straight = each(true, false)
+  answers = watch(settings, t => 20.0 + if is_straight { 0.05 * t } else { 0.002 * t * t })
+  expect answers.all(answer => answer.prediction is :no_visible_limit and answer.stages == [])
+}
+
+// On its way back, a straight line follows it more closely than any curve of one stage does.
+test "a probe that turns round and comes most of the way back keeps its limit" {
+  answers = watch(staged(), t => 37.0 - 15.0 * left(t, 10.0) + 14.0 * left(t, 25.0))
+  expect never_restarts_or_misses(answers) and stays_ready_from(answers, 90s)
 }
