@@ -9,7 +9,7 @@ import ./curve { Curve }
 import ./fit { Fit, RunningFit, curve_parameters }
 import ./pair { pair_parameters }
 import ./pair_bank { PairBank, PairSolution }
-import ./search { find_least, search_steps }
+import ./search { find_least }
 import ./settling { Bounds }
 
 pub const fits_per_halving = 12
@@ -19,6 +19,9 @@ pub const reach = 5
 
 // Interpolation and rounding put a fit's error off by less than this share of the level error.
 const error_precision = 1e-10
+
+// Each search between two positions narrows down this many times.
+const search_steps = 32
 
 // How many evenly spaced fits stand for all of those within a bound.
 const sample_count = 32
@@ -161,7 +164,7 @@ pub fn Solution.fits_within(self, max_error: F64, slow: F64) -> List<Fit> {
     start = slow + spacing * F64(nearest)
     low = max(start - spacing, slow)
     high = min(start + spacing, fast)
-    position = find_least(start, low, high, at => {
+    position = find_least(start, low, high, search_steps, at => {
       least_final_value(interpolate(@fits, at), sign, max_error)
     })
 
@@ -186,7 +189,7 @@ fn find_best(fits: [Fit]) -> F64 {
   nearest = without_spares(fits).find_min_by(fit => fit.error) else panic("a bank has fits")
   low = max(F64(nearest - 1), 0.0)
   high = min(F64(nearest + 1), last_position(fits))
-  find_least(F64(nearest), low, high, at => interpolate(fits, at).error)
+  find_least(F64(nearest), low, high, search_steps, at => interpolate(fits, at).error)
 }
 
 // Returns the position nearest to `beyond` whose fit is still within the bound, as `within`'s is.

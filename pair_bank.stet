@@ -47,13 +47,16 @@ pub fn PairBank.new(slowest: F64, bounds: Bounds, gap: F64, fit_count: Size) -> 
     last_row: max(whole(finished.ceil()) - origin - fits_per_halving, 0),
   }
 
-  row = List.filled(whole(layout.fast.ceil()) + 2 * reach + 1, RunningPair.new())
+  row = List.filled(size_to_reach(layout.fast), RunningPair.new())
   PairBank {
     layout,
-    rows: List.filled(layout.last_row + 2 * reach + 1, row),
+    rows: List.filled(size_to_reach(F64(layout.last_row)), row),
     drifts: List.filled(fit_count, RunningPair.new()),
   }
 }
+
+// Returns how many fits it takes to interpolate as far as this position.
+fn size_to_reach(position: F64) -> Int { whole(position.ceil()) + 2 * reach + 1 }
 
 fn whole(position: F64) -> Int { position.to_int() else panic("a position is small") }
 
@@ -102,7 +105,7 @@ pub fn PairBank.solve(self, fits: [RunningFit], solved: [Fit], line: RunningFit)
   })
 
   grid = Grid { layout: @layout, rows }
-  best = grid.cheapest_in_row(grid.cheapest_row(by_error), by_error)
+  best = grid.curve_of(grid.cheapest(by_error))
 
   line_fit = line.solve()
   drifts = List.filled_by(fits.size, first => @drifts[first].solve(fits[first], line, line_fit))
@@ -116,16 +119,16 @@ pub fn PairBank.solve(self, fits: [RunningFit], solved: [Fit], line: RunningFit)
 pub fn PairSolution.curves_within(self, max_error: F64) -> List<Curve> {
   if @best.error() > max_error { return [] }
 
-  lowest = @grid.cheapest_row(fit => by_final_value(fit, 1.0, max_error))
-  highest = @grid.cheapest_row(fit => by_final_value(fit, -1.0, max_error))
-  var curves = List.filled_by(sample_count, index => {
+  lowest = @grid.cheapest(fit => by_final_value(fit, 1.0, max_error))
+  highest = @grid.cheapest(fit => by_final_value(fit, -1.0, max_error))
+  samples = List.filled_by(sample_count, index => {
     share = (F64(index) + 0.5) / F64(sample_count)
-    @grid.cheapest_in_row(lowest + share * (highest - lowest), by_error)
+    row = lowest.row + share * (highest.row - lowest.row)
+    @grid.cheapest_in_row(row, @grid.layout.fast, by_error)
   })
 
-  curves.push(@grid.cheapest_in_row(lowest, fit => by_final_value(fit, 1.0, max_error)))
-  curves.push(@grid.cheapest_in_row(highest, fit => by_final_value(fit, -1.0, max_error)))
-  [@best] + curves.filter(curve => curve.error() <= max_error)
+  within = (samples + [lowest, highest]).filter(found => found.fit.error <= max_error)
+  [@best] + within.map(found => @grid.curve_of(found))
 }
 
 fn by_error(fit: PairFit) -> Cost { (fit.error, 0.0) }
@@ -139,26 +142,38 @@ fn by_final_value(fit: PairFit, sign: F64, max_error: F64) -> Cost {
   (0.0, sign * curve.final_value() - curve.fit.margin(max_error))
 }
 
-fn Grid.cheapest_row(self, cost_of: fn(PairFit) -> Cost) -> F64 {
-  survey(0.0, F64(@layout.last_row), row => {
-    (_, fit) = @search_row(row, fit => cost_of(fit))
-    cost_of(fit)
-  })
+// A pair, and where it is.
+data Found { row: F64, column: F64, fit: PairFit }
+
+// The slowest second stage is searched by itself too. It often sets an end of the range, from a
+// corner that's too small to show between two sampled rows.
+fn Grid.cheapest(self, cost_of: readonly fn(PairFit) -> Cost) -> Found {
+  [@layout.fast, @layout.slow]
+      .map(to => {
+        row = survey(
+          0.0,
+          F64(@layout.last_row),
+          at => cost_of(@cheapest_in_row(at, to, cost_of).fit),
+        )
+        @cheapest_in_row(row, to, cost_of)
+      })
+      .min_by(found => cost_of(found.fit))
+    else panic("there are two")
 }
 
-fn Grid.cheapest_in_row(self, row: F64, cost_of: fn(PairFit) -> Cost) -> Curve {
-  (column, fit) = @search_row(row, fit => cost_of(fit))
-  second = F64(@layout.origin) + column
-  first = second + F64(fits_per_halving) + row
-  fit.curve(time_constant_at(@layout.slowest, first), time_constant_at(@layout.slowest, second))
-}
-
-// Returns the position along the row that has the least cost, and the fit there.
-fn Grid.search_row(self, row: F64, cost_of: fn(PairFit) -> Cost) -> (F64, PairFit) {
+// Searches from the slowest second stage to column `to`.
+fn Grid.cheapest_in_row(self, row: F64, to: F64, cost_of: readonly fn(PairFit) -> Cost) -> Found {
   stencil = Stencil.at(row)
-  fits = List.filled_by(@rows[0].size, column => stencil.blend(index => @rows[index][column]))
-  column = survey(@layout.slow, @layout.fast, at => cost_of(interpolate(fits, at)))
-  (column, interpolate(fits, column))
+  fits = List.filled_by(size_to_reach(to), column => stencil.blend(index => @rows[index][column]))
+  column = survey(@layout.slow, to, at => cost_of(interpolate(fits, at)))
+  Found { row, column, fit: interpolate(fits, column) }
+}
+
+fn Grid.curve_of(self, found: Found) -> Curve {
+  second = F64(@layout.origin) + found.column
+  first = second + F64(fits_per_halving) + found.row
+  slowest = @layout.slowest
+  found.fit.curve(time_constant_at(slowest, first), time_constant_at(slowest, second))
 }
 
 fn interpolate(fits: [PairFit], position: F64) -> PairFit {

@@ -1,25 +1,30 @@
 // Searches along the bank's positions for the least cost.
 
-// Each search between two positions narrows down this many times.
-pub const search_steps = 32
+// A pass takes samples at most `spacing` positions apart, and searches the dips that they show. It
+// has a limit on those, since rounding makes many in a flat stretch.
+data Pass { spacing: F64, dip_count: Size }
 
-// A survey's samples are at most this many positions apart. Costs change slowly, so that's enough
-// to show each dip, even if its floor lies far below the samples on either side.
-const survey_spacing = 3.0
+// Costs change slowly, so this shows each dip, even if its floor lies far below the samples.
+const wide_pass = Pass { spacing: 4.0, dip_count: 3 }
 
-// A survey searches no more dips than this, since rounding makes many in a flat stretch.
-const dips_searched = 3
+// Two stages of like size fit almost as well with their sizes swapped, so a dip can be a close
+// pair.
+const close_pass = Pass { spacing: 0.5, dip_count: 2 }
+
+// After those, this many steps find a floor more precisely than the costs are known.
+const floor_steps = 24
 
 // Returns the position from `from` to `to` with the least cost, by a golden-section search.
 pub fn find_least<C: Ordered + Plain>(
   start: F64,
   from: F64,
   to: F64,
-  cost_at: fn(F64) -> C,
+  steps: Size,
+  cost_at: readonly fn(F64) -> C,
 ) -> F64 {
   var low = from, high = to
   var best = start, least_cost = cost_at(start)
-  for _ in 0..search_steps {
+  for _ in 0..steps {
     probe = best + 0.382 * if high - best > best - low { high - best } else { low - best }
     cost = cost_at(probe)
     if cost < least_cost {
@@ -38,18 +43,33 @@ pub fn find_least<C: Ordered + Plain>(
 pub type Cost = (F64, F64)
 
 // Returns the position from `from` to `to` with the least cost, which may have several dips.
-pub fn survey(from: F64, to: F64, cost_at: fn(F64) -> Cost) -> F64 {
-  gaps = ((to - from) / survey_spacing).ceil().to_int() else panic("a bank has few positions")
+pub fn survey(from: F64, to: F64, cost_at: readonly fn(F64) -> Cost) -> F64 {
+  search_dips(from, to, wide_pass, cost_at, (_, low, high) => {
+    search_dips(low, high, close_pass, cost_at, (start, left, right) => {
+      find_least(start, left, right, floor_steps, cost_at)
+    })
+  })
+}
+
+// `floor_of` takes a dip's lowest sample and the span around it, and returns the dip's floor.
+fn search_dips(
+  from: F64,
+  to: F64,
+  pass: Pass,
+  cost_at: readonly fn(F64) -> Cost,
+  floor_of: readonly fn(F64, F64, F64) -> F64,
+) -> F64 {
+  gaps = ((to - from) / pass.spacing).ceil().to_int() else panic("a bank has few positions")
   if gaps == 0 { return from }
 
   positions = List.filled_by(gaps + 1, index => from + (to - from) * F64(index) / F64(gaps))
   costs = positions.map(position => cost_at(position))
   var best = from, least_cost = (F64.infinity(), 0.0)
-  for (floor, index) in dips(costs).first_items(dips_searched) {
-    if not floor < least_cost { break }
+  for (depth, index) in dips(costs).first_items(pass.dip_count) {
+    if not depth < least_cost { break }
 
-    (low, high) = (positions[max(index - 1, 0)], positions[min(index + 1, gaps)])
-    position = find_least(positions[index], low, high, at => cost_at(at))
+    (low, high) = (positions[max(index - 2, 0)], positions[min(index + 2, gaps)])
+    position = floor_of(positions[index], low, high)
     cost = cost_at(position)
     if cost < least_cost { (best, least_cost) = (position, cost) }
   }

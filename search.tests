@@ -22,3 +22,9 @@ test "a survey stays in its span, however short or flat that is" {
   expect 2.5 <= survey(2.5, to, _ => (1.0, 0.0)) <= to
   expect survey(2.5, to, at => (-at, 0.0)).is_near(to, 1e-9)
 }
+
+test "a survey tells two dips apart that lie between the same samples" {
+  (deeper, other) = each((17.0, 18.5), (18.5, 17.0), (0.3, 2.0))
+  found = survey(0.0, 40.0, at => ((at - deeper).powi(2) * ((at - other).powi(2) + 1e-4), 0.0))
+  expect found.is_near(deeper, 1e-4)
+}
