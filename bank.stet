@@ -114,13 +114,11 @@ pub fn Solution.best_curve(self) -> Curve {
   Curve { fit: @best }
 }
 
-// Returns the best curve, or the straight line or the drift if that follows the readings more
-// closely.
+// Returns the best curve, or the straight line if that follows the readings more closely. It's
+// never the drift, which could lean into a late shift, and keep that from being noticed.
 pub fn Solution.closest(self) -> Curve {
-  var closest = @best_curve()
-  if @line.error < closest.error() { closest = Curve { fit: @line } }
-  if @pairs is some(pairs) and pairs.drift.error() < closest.error() { closest = pairs.drift }
-  closest
+  best = @best_curve()
+  if @line.error < best.error() { Curve { fit: @line } } else { best }
 }
 
 // Returns the error of a straight line, or that of the slowest curve if it's less. That one stands

@@ -2,7 +2,7 @@
 
 import ./bank { Solution }
 import ./curve { Curve, to_duration }
-import ./fit { Fit }
+import ./fit { Fit, curve_parameters }
 import ./history { History, RuledOut }
 
 // A fit is plausible if it's within this many standard errors of the best. That's more than one
@@ -99,8 +99,10 @@ pub fn Consensus.of(
   is_level_with_rounding = solution.level_error <= by_rounding and not history.may_be_moving
 
   // A jump is a matter of single readings, so residuals that drift together don't widen its bound.
+  // It's one of the curves of one stage, and is judged among those.
+  one_stage_freedom = F64(solution.reading_count - curve_parameters)
   max_jump_error =
-    noise_bound(solution, history, solution.best, freedom(solution)) + resolution * resolution
+    noise_bound(solution, history, solution.best, one_stage_freedom) + resolution * resolution
   Consensus {
     candidates,
     may_be_straight,
@@ -153,8 +155,9 @@ fn may_have_one_stage(solution: Solution, history: History, resolution: F64) -> 
 fn may_be_drifting(solution: Solution, history: History, resolution: F64) -> Bool {
   pairs = solution.pairs else return false
 
-  // The noise is judged from the closest fit, since curves that can't follow a drift overstate it.
-  closest = solution.closest().fit
+  // The noise is judged from the closer fit, since curves that can't follow a drift overstate it.
+  best = solution.best_curve()
+  closest = if pairs.drift.error() < best.error() { pairs.drift.fit } else { best.fit }
   by_noise = noise_bound(solution, history, closest, independent_residuals(solution, closest))
   pairs.drift.error() <= shape_bound(solution, history, resolution, history.ruled_out.drift)
     and solution.best.error > max(by_noise, rounding_bound(solution, resolution))

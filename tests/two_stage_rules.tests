@@ -1,0 +1,140 @@
+// The rules that hold for one stage, tried with a second stage allowed.
+import random
+import settling { Bounds, Predictor, Settings, largest_value }
+import ./series { decay, feed, left, measured, predictions_for, rounded, spread, staged }
+
+fn lagging(second: Int) -> F64 {
+  37.0 - 11.0 * left(F64(second), 3.0) - 2.0 * left(F64(second), 40.0)
+}
+
+// A first stage and then a drift would follow this shift well enough to hide it.
+test "a shift that's smaller than the noise still restarts" {
+  set_time_limit(120s)
+  values = List.filled_by(2400, second => lagging(second) + if second < 2000 { 0.0 } else { 0.3 })
+  var predictor = Predictor.new(staged())
+  predictions = feed(edit predictor, measured(values, 1, noise: 0.5))
+
+  expect predictions[1999] is :ready(before) and before.value.is_near(37.0, 0.1)
+  expect predictor.started_at() is some(start) and 2000s < start
+}
+
+// The seeds are fixed, since any noise is bound to mislead the fits once in a while.
+test "wherever and whenever the probe is moved, it restarts, and no ready answer is wrong for long" {
+  set_time_limit(120s)
+  var rng = random.new(2027)
+  for seed in 0..12 {
+    moved_at = rng.between(10, 120)
+    to = 37.0 + spread(edit rng, 2.0, 30.0) * if rng.chance(0.5) { 1.0 } else { -1.0 }
+    values = List.filled_by(moved_at + 200, second => {
+      if second < moved_at { return lagging(second) }
+      to + (to - lagging(moved_at)) * (lagging(second - moved_at) - 37.0) / 13.0
+    })
+
+    var predictor = Predictor.new(staged())
+    predictions = feed(edit predictor, measured(values, seed))
+    expect predictor.started_at() is some(start) and 1s * moved_at < start
+    expect predictions[moved_at + 10..].all(
+      p => p is not :ready(estimate) or estimate.value.is_near(to, 0.2)
+    )
+
+    expect predictions[moved_at + 199] is :ready(_)
+  }
+}
+
+// The seeds are fixed, since any noise is bound to mislead the fits once in a while.
+test "noise and a second stage within the bounds don't cause a restart" {
+  set_time_limit(120s)
+  var rng = random.new(2027)
+  for seed in 0..20 {
+    second = spread(edit rng, 20.0, 80.0)
+    first = second / spread(edit rng, 2.0, 400.0)
+    size = spread(edit rng, 2.0, 20.0) * if rng.chance(0.5) { 1.0 } else { -1.0 }
+    values =
+      List.filled_by(150, t => 37.0 - 10.0 * left(F64(t), first) - size * left(F64(t), second))
+    var predictor = Predictor.new(staged())
+    _ = feed(edit predictor, measured(values, seed, noise: 0.02 * rng.float()))
+    expect predictor.started_at() == 0s
+  }
+}
+
+type Shape = straight | square | growing | bend
+
+fn Shape.height(self, t: F64) -> F64 {
+  match self {
+    :straight => t
+    :square => t * t / 100.0
+    :growing => 40.0 * (t / 40.0).expm1()
+    :bend => t + 20.0 * (1.0 + ((t - 30.0) / 5.0).exp()).ln()
+  }
+}
+
+test "a straight or accelerating series with noise has no limit, even after an early spike" {
+  set_time_limit(120s)
+  shape = each(Shape.all)
+  slope = each(0.002, -0.1)
+  var values = measured(List.filled_by(120, t => 20.0 + slope * shape.height(F64(t))), 1)
+  values[each(0, 1, 4)] += each(0.0, 3.0)
+  expect predictions_for(values, staged()).all(prediction => prediction is :no_visible_limit)
+}
+
+test "a process that's slower than the slowest curve has no visible limit" {
+  time_constant = each(110.0, 300.0)
+  values = List.filled_by(300, second => rounded(decay(20.0, 37.0, time_constant, second), 0.01))
+  predictions = predictions_for(values, Settings { ..staged(), slowest: 100s })
+  expect predictions.all(prediction => prediction is :no_visible_limit)
+}
+
+test "a level series is believed in the end, and so is one that's level after a jump" {
+  values = measured([each(21.5, 5.0)] + List.filled(250, 21.5), 1, noise: each(0.0, 0.02))
+  predictions = predictions_for(values, Settings { ..staged(), slowest: 2m })
+  expect predictions[..20].all(prediction => prediction is :no_visible_limit)
+  expect predictions[250] is :ready(estimate) and estimate.value.is_near(21.5, 0.02)
+}
+
+// The bound on rounding grows until it would excuse a drift, and then a curve of one stage.
+test "a probe that has settled stays ready, and keeps both stages" {
+  set_time_limit(120s)
+  values = List.filled_by(1500, second => {
+    rounded(37.0 - 11.0 * left(F64(second), 2.0) - 0.9 * left(F64(second), 20.0), 0.1)
+  })
+
+  var predictor = Predictor.new(Settings { ..staged(15s, 25s), resolution: 0.1 })
+  expect feed(edit predictor, values)[200..]
+    .all(p => p is :ready(estimate) and estimate.low <= 37.0 <= estimate.high)
+
+  expect predictor.stages().size == 2
+}
+
+// Returns a number of any size from 10^least to 10^most.
+fn any_scale(edit rng: random.Rng, least: Int, most: Int) -> F64 {
+  10.0.powi(rng.between(least, most))
+}
+
+test "at any scale of time, value and bounds, an estimate is finite and in order" (seed: u64) {
+  set_time_limit(120s)
+  var rng = random.new(seed)
+  size = any_scale(edit rng, -320, 98)
+  noise = size * any_scale(edit rng, -20, 0)
+  gap = 1 << rng.between(0, 54)
+  slowest = rng.between(1, 60)
+  greatest = rng.between(0, slowest - 1)
+  least = max(greatest - rng.between(0, 3), 0)
+  var predictor = Predictor.new(Settings {
+    tolerance: any_scale(edit rng, -99, 99),
+    resolution: if rng.chance(0.5) { 0.0 } else { any_scale(edit rng, -320, 99) },
+    slowest: 1us * (1 << slowest),
+    second_stage: Bounds { least: 1us * (1 << least), greatest: 1us * (1 << greatest) },
+  })
+
+  var at = -1us * (1 << 60)
+  for step in 0..20 {
+    at += 1us * if rng.chance(0.1) { 1 << rng.between(0, 55) } else { gap }
+    on_curve = decay(size, 0.0, 5.0, step) + noise * rng.normal()
+    prediction = predictor.add(at, if rng.chance(0.03) { -largest_value } else { on_curve })
+    expect predictor.stages().all(stage => stage.size.is_finite() and stage.time_constant >= 0s)
+    expect prediction.estimate() is not some(estimate)
+      or (estimate.width().is_finite()
+        and estimate.low <= estimate.value <= estimate.high
+        and estimate.time_left >= 0s)
+  }
+}
