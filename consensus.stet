@@ -145,7 +145,7 @@ fn shape_bound(solution: Solution, history: History, resolution: F64, was_ruled_
   plausible_bound(solution, history, resolution)
 }
 
-fn may_have_one_stage(solution: Solution, history: History, resolution: F64) -> Bool {
+pub fn may_have_one_stage(solution: Solution, history: History, resolution: F64) -> Bool {
   solution.pairs is none
     or solution.best.error
       <= shape_bound(solution, history, resolution, history.ruled_out.one_stage)

@@ -1,7 +1,9 @@
 // The readings since the latest restart, and what they predict.
 
 import ./bank { Bank, Solution }
-import ./consensus { Consensus, Estimate, ruled_out, simplest_curve, slowest_plausible }
+import ./consensus {
+  Consensus, Estimate, may_have_one_stage, ruled_out, simplest_curve, slowest_plausible,
+}
 import ./curve { Stage }
 import ./disturbance { Verdict, Watch }
 import ./history { History }
@@ -83,6 +85,10 @@ pub spec fn Run.has_fits_inside_estimate(self, settings: Settings) -> Bool {
   @estimate is some(estimate)
     and @consensus(settings) is some(consensus)
     and consensus.is_inside(estimate)
+}
+
+pub spec fn Run.needs_two_stages(self, settings: Settings) -> Bool {
+  @solution is some(solution) and not may_have_one_stage(solution, @history, settings.resolution)
 }
 
 pub spec fn Run.is_curved_or_level(self, settings: Settings) -> Bool {

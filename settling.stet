@@ -111,7 +111,8 @@ pub fn Predictor.add(edit self, at: Duration, value: F64) -> Prediction fails Ba
       and run.has_fits_inside_estimate(@settings)
   }
 
-  // While a straight line is plausible, only a series that passes for level has a limit.
+  // While a straight line is plausible, only a series that passes for level has a limit. While a
+  // drift is, and no curve of one stage, none has.
   claim if succeeds and result is not :no_visible_limit {
     @run is some(run) and run.is_curved_or_level(@settings)
   }
@@ -139,7 +140,12 @@ pub fn Predictor.prediction(self) -> Prediction {
 
 // Returns the stages of the best curve, fastest first. There are two only if no curve of one stage
 // is plausible, and none while no limit is visible.
-pub fn Predictor.stages(self) -> List<Stage> { @run?.stages(@settings) else [] }
+pub fn Predictor.stages(self) -> List<Stage> {
+  claim result.is_empty() == (@prediction() is :no_visible_limit)
+  claim result.size <= if @run is some(run) and run.needs_two_stages(@settings) { 2 } else { 1 }
+
+  @run?.stages(@settings) else []
+}
 
 // Returns the time of the first reading since the latest restart, or none if there hasn't been one.
 pub fn Predictor.started_at(self) -> Duration? { @run?.first.at }
