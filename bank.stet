@@ -126,7 +126,10 @@ pub fn Solution.closest(self) -> Curve {
 pub fn Solution.straight_error(self) -> F64 { min(@line.error, @slowest().error) }
 
 // Two errors that differ by less than this can't be told apart.
-pub fn Solution.error_blur(self) -> F64 { @level_error * error_precision }
+pub fn Solution.error_blur(self) -> F64 {
+  blur = @level_error * error_precision
+  if @pairs is some(pairs) { blur + pairs.blur } else { blur }
+}
 
 // Returns the position of the slowest fit that's within the bound.
 pub fn Solution.slow_edge(self, max_error: F64) -> F64 {

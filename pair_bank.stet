@@ -21,6 +21,9 @@ const time_constants_to_finish = 32.0
 // How many evenly spaced rows stand for all of those that have a pair within a bound.
 const sample_count = 16
 
+// An interpolation is off by about 0.00024 times the tenth difference. The rest is a margin.
+const blur_per_difference = 0.005
+
 type Layout {
   slowest: F64,
   // The bank's position at which the rows begin, and from there, those of the bounds.
@@ -87,6 +90,8 @@ pub type PairSolution {
   pub readonly best: Curve,
   // The best curve that has a first stage and then a steady drift.
   pub readonly drift: Curve,
+  // How far interpolation may have put the errors off, near the best curve.
+  pub readonly blur: F64,
 }
 
 type Grid { layout: Layout, rows: List<List<PairFit>> }
@@ -105,13 +110,14 @@ pub fn PairBank.solve(self, fits: [RunningFit], solved: [Fit], line: RunningFit)
   })
 
   grid = Grid { layout: @layout, rows }
-  best = grid.curve_of(grid.cheapest(by_error))
+  best = grid.cheapest(by_error)
 
   line_fit = line.solve()
   drifts = List.filled_by(fits.size, first => @drifts[first].solve(fits[first], line, line_fit))
   position = survey(0.0, F64(drifts.size - 2 * reach - 1), at => by_error(interpolate(drifts, at)))
   first = time_constant_at(@layout.slowest, position)
-  PairSolution { grid, best, drift: interpolate(drifts, position).curve(first, line.time_constant) }
+  drift = interpolate(drifts, position).curve(first, line.time_constant)
+  PairSolution { best: grid.curve_of(best), drift, blur: grid.blur_near(best), grid }
 }
 
 // Returns curves that are within the bound: the best, the two that allow the lowest and the highest
@@ -174,6 +180,25 @@ fn Grid.curve_of(self, found: Found) -> Curve {
   first = second + F64(fits_per_halving) + found.row
   slowest = @layout.slowest
   found.fit.curve(time_constant_at(slowest, first), time_constant_at(slowest, second))
+}
+
+// Readings that come in bunches make the errors change sharply at some speeds, so no fixed share
+// of them would do. This goes by the first term that the interpolation leaves out, each way.
+fn Grid.blur_near(self, found: Found) -> F64 {
+  (row, column) = (whole(found.row.floor()), whole(found.column.floor()))
+  along = tenth_difference(step => @rows[row + reach][column + step].error)
+  across = tenth_difference(step => @rows[row + step][column + reach].error)
+  blur_per_difference * (along.abs() + across.abs())
+}
+
+fn tenth_difference(value_at: fn(Int) -> F64) -> F64 {
+  var sum = 0.0, weight = 1.0
+  for step in 0..=2 * reach {
+    sum += weight * value_at(step)
+    weight *= F64(step - 2 * reach) / F64(step + 1)
+  }
+
+  sum
 }
 
 fn interpolate(fits: [PairFit], position: F64) -> PairFit {

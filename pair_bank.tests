@@ -82,3 +82,32 @@ test "an interpolated pair matches one that was run at those speeds" (seed: u32)
       .is_near(expected.final_value(), (solution.error_blur() * expected.fit.leverage).sqrt())
   }
 }
+
+// The true pair has no error, so all that's found is the interpolation's. The seeds are fixed,
+// since the blur is an estimate.
+test "the blur covers the interpolation's error, even when the readings come in bunches" {
+  set_time_limit(120s)
+  var rng = random.new(2027), largest_share = 0.0
+  for _ in 0..500 {
+    second = 1s * rng.between(20, 80)
+    row = 12.0 * rng.float()
+    first = time_constant_at(second.float_seconds() / 2.0, row)
+    (first_rise, second_rise) = (rng.normal(), rng.normal())
+    var bank = Bank.new(1h, Bounds { least: second, greatest: second }), seconds = 0.0
+    for _ in 0..rng.between(5, 60) {
+      seconds += rng.float() * if rng.chance(0.05) { 200.0 } else { 2.0 }
+      value = first_rise * progress(seconds, first)
+        + second_rise * progress(seconds, second.float_seconds())
+      bank.add(seconds, value)
+    }
+
+    solution = bank.solve()
+    grid = solution.pairs?.grid else panic("it has bounds")
+    error = grid.cheapest_in_row(row, grid.layout.fast, by_error).fit.error.abs()
+    expect error <= solution.error_blur()
+    largest_share = max(largest_share, error / solution.level_error)
+  }
+
+  // This shows that the share which does for one stage wouldn't do here.
+  expect largest_share > 1e-9
+}
