@@ -30,7 +30,8 @@ fn time_readings(least: Duration, first_gap: Duration) -> Duration {
 }
 
 fn main() -> u8 {
-  // The slower the bounds and the sooner the second reading, the more first stages there are to try.
+  // The slower the bounds and the sooner the second reading, the more first stages there are to
+  // try.
   times = [time_readings(20s, 500ms), time_readings(24h, 1us)]
   Console.print("a reading takes {times[0]} as a rule, and {times[1]} with the most first stages")
   if times.all(time => time < 5ms) { 0 } else { 1 }
