@@ -1,15 +1,16 @@
 // Searches along the bank's positions for the least cost.
 
-// A pass takes samples at most `spacing` positions apart, and searches the dips that they show. It
-// has a limit on those, since rounding makes many in a flat stretch.
-data Pass { spacing: F64, dip_count: Size }
+// A survey first takes samples this many positions apart. Costs change slowly, so that shows each
+// dip, even if its floor lies far below the samples.
+const wide_spacing = 4.0
 
-// Costs change slowly, so this shows each dip, even if its floor lies far below the samples.
-const wide_pass = Pass { spacing: 4.0, dip_count: 3 }
+// It then samples each dip more closely, since it can be two. Stages of like size fit almost as
+// well with their sizes swapped.
+const close_spacing = 0.5
 
-// Two stages of like size fit almost as well with their sizes swapped, so a dip can be a close
-// pair.
-const close_pass = Pass { spacing: 0.5, dip_count: 2 }
+// Each stage can make a dip. Rounding makes many more in a flat stretch, which would only take
+// time.
+const dips_searched = 2
 
 // After those, this many steps find a floor more precisely than the costs are known.
 const floor_steps = 24
@@ -44,8 +45,8 @@ pub type Cost = (F64, F64)
 
 // Returns the position from `from` to `to` with the least cost, which may have several dips.
 pub fn survey(from: F64, to: F64, cost_at: readonly fn(F64) -> Cost) -> F64 {
-  search_dips(from, to, wide_pass, cost_at, (_, low, high) => {
-    search_dips(low, high, close_pass, cost_at, (start, left, right) => {
+  search_dips(from, to, wide_spacing, cost_at, (_, low, high) => {
+    search_dips(low, high, close_spacing, cost_at, (start, left, right) => {
       find_least(start, left, right, floor_steps, cost_at)
     })
   })
@@ -55,17 +56,17 @@ pub fn survey(from: F64, to: F64, cost_at: readonly fn(F64) -> Cost) -> F64 {
 fn search_dips(
   from: F64,
   to: F64,
-  pass: Pass,
+  spacing: F64,
   cost_at: readonly fn(F64) -> Cost,
   floor_of: readonly fn(F64, F64, F64) -> F64,
 ) -> F64 {
-  gaps = ((to - from) / pass.spacing).ceil().to_int() else panic("a bank has few positions")
+  gaps = ((to - from) / spacing).ceil().to_int() else panic("a bank has few positions")
   if gaps == 0 { return from }
 
   positions = List.filled_by(gaps + 1, index => from + (to - from) * F64(index) / F64(gaps))
   costs = positions.map(position => cost_at(position))
   var best = from, least_cost = (F64.infinity(), 0.0)
-  for (depth, index) in dips(costs).first_items(pass.dip_count) {
+  for (depth, index) in dips(costs).first_items(dips_searched) {
     if not depth < least_cost { break }
 
     (low, high) = (positions[max(index - 2, 0)], positions[min(index + 2, gaps)])
