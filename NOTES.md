@@ -1,7 +1,7 @@
 # Notes
 
 ## Open questions about the spec
-None.
+- **Should a first stage that's over by the second reading be trusted?** With `second_stage`, a glitch in the very first reading looks just like one, and uses up one of the two stages. If the process has two of its own, or one that's slower than the bounds, the range can then miss, and be ready. It's trusted for now, since a first stage may be any faster than the second. The alternative is to restart, as after a jump, and that would restart every probe whose tip is faster than its readings.
 
 ## Decisions
 The owner has settled these.
@@ -37,8 +37,7 @@ The owner has settled these.
 - Two readings can't have the same time. After `restart()`, time may begin anywhere.
 
 With `second_stage`:
-- The curves are those of one stage, and every sum of two decays in which the second's time constant is within the bounds, and the first's is at most half of it. Either may have any size and direction. The value, the range and the count of agreeing readings go by all that are plausible.
-- The time left runs until the curve is within the tolerance for good.
-- A second stage within the bounds isn't a disturbance.
-- There's no visible limit while the readings plausibly show a first stage and then a steady drift, unless no drift at all is plausible too.
-- `stages()` gives two stages only when no curve of one stage is plausible.
+- A second stage within the bounds isn't a disturbance. But the rule on jumps still applies while one stage is plausible, so a first stage that's over by the second reading restarts if the second stage is still hidden at the 16th.
+- A series counts as straight or accelerating until a curve of one stage has followed it more closely than a line, by more than noise or rounding explains. That then holds for the rest of the run.
+- The first stage before a drift can have any time constant up to `slowest`. A drift follows no curve, so it may restart.
+- Once the readings have ruled out a drift, or every curve of one stage, more readings don't let rounding excuse it. So a probe that has settled keeps its answer and both stages.

@@ -53,14 +53,14 @@ test "with the setting, a probe that creeps is only ready once it's right" {
 fn lagging(t: F64) -> F64 { 37.0 - 11.0 * left(t, 3.0) - 2.0 * left(t, 40.0) }
 
 test "the answer comes before the probe is close, and sooner with narrower bounds" {
-  (settings, ready_at) = each((staged(), 80s), (staged(40s, 40s), 35s))
+  (settings, ready_at) = each((staged(), 80s), (staged(38s, 42s), 32s), (staged(40s, 40s), 35s))
   answers = watch(settings, lagging)
   expect never_restarts_or_misses(answers) and stays_ready_from(answers, ready_at)
 }
 
 test "a whole run with wide bounds shows both stages" {
   answers = watch(staged(5s, 10m), lagging)
-  expect never_restarts_or_misses(answers)
+  expect never_restarts_or_misses(answers) and stays_ready_from(answers, 59s)
   expect as_of(answers, 300s).stages is [first, second]
     and is_about(first, 3.0, 11.0)
     and is_about(second, 40.0, 2.0)
