@@ -1,7 +1,7 @@
 # Notes
 
 ## Open questions about the spec
-- **Should a first stage that's over by the second reading be trusted?** With `second_stage`, a glitch in the very first reading looks just like one, and uses up one of the two stages. If the process has two of its own, or one that's slower than the bounds, the range can then miss, and be ready. It's trusted for now, since a first stage may be any faster than the second. The alternative is to restart, as after a jump, and that would restart every probe whose tip is faster than its readings.
+None.
 
 ## Decisions
 The owner has settled these.
@@ -9,6 +9,7 @@ The owner has settled these.
 - **A slope that's too faint to show passes for level.** Its readings can be the very same as a level series's, so it gets the same answers, and can be ready, until the slope shows. Rule 7 says how faint it has to be.
 - **Noise that wanders may make a faint slope pass for a curve,** and be ready. Demanding more evidence would delay everyone's answers.
 - **A curve with one reading on its slope is a curve.** A first reading, a second, and a level stretch after a pause are taken for one, though a glitch on a line looks the same.
+- **A first stage that's over by the second reading is trusted.** With `second_stage`, a glitch in the very first reading looks just like one, and uses up one of the two stages. Restarting on it would restart every probe whose tip is faster than its readings.
 - **A lasting change of one sensor step is a disturbance.** It restarts after about 50 readings. So does an undisturbed curve that's read very often, and ends just past the boundary between two steps.
 - **"Within tolerance"** means that the whole range, from its low end to its high end, is no wider than the tolerance.
 - **"Close"** means within the same tolerance of the final value.
@@ -21,7 +22,7 @@ The owner has settled these.
 5. The range that I'm given holds the predicted value and what every plausible fit predicts, and it very rarely misses the true final value of a decay curve.
 6. A reading that's refused changes nothing.
 7. A slope only passes for level while the readings are too few, too coarse or too noisy to show it, and, rare chance aside, only if it's too slow to cover my tolerance within `slowest`.
-8. If my process has a second stage within my bounds, the range holds its true final value as reliably as it does for one stage: at most one range in a thousand misses with noise, and none with rounding alone.
+8. If my process has a second stage within my bounds, the range holds its true final value as reliably as it does for one stage: at most one range in a thousand misses with noise, and none with rounding alone. The exception is a glitch in the first reading, after which the range can miss, and be ready.
 9. Without `second_stage`, only curves of one stage are considered, and every answer is what it was before that setting existed.
 
 ## Other rules that a user would notice
