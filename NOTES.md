@@ -15,7 +15,7 @@ The owner has settled these.
 - **"Close"** means within the same tolerance of the final value.
 
 ## Rules that must always hold
-1. I'm never told that a prediction is ready until the plausible fits have agreed within my tolerance for as many readings in a row as I asked for.
+1. I'm never told that a prediction is ready until the plausible fits have agreed within my tolerance for as many readings in a row as I asked for. That's the tolerance that I have now, even for readings from before I changed it.
 2. A straight or accelerating series is reported as having no visible limit, even if two stages would fit it. The exceptions are a slope that's faint enough to pass for level (rule 7), a faint slope under noise that wanders, and a glitch in the first or second reading that's soon followed by a long pause.
 3. Readings from before a restart never influence later predictions.
 4. When I disturb the process, the old answer is withdrawn and the prediction starts again.
@@ -24,6 +24,8 @@ The owner has settled these.
 7. A slope only passes for level while the readings are too few, too coarse or too noisy to show it, and, rare chance aside, only if it's too slow to cover my tolerance within `slowest`.
 8. If my process has a second stage within my bounds, the range holds its true final value as reliably as it does for one stage: at most one range in a thousand misses with noise, and none with rounding alone. The exception is a glitch in the first reading, after which the range can miss, and be ready.
 9. Without `second_stage`, only curves of one stage are considered, and every answer is what it was before that setting existed.
+10. Changing the tolerance never loses a reading.
+11. If I never change the tolerance, or only set the one that I already have, every answer is exactly what it was before it could be changed.
 
 ## Other rules that a user would notice
 - A limit takes at least four readings to show, or six with `second_stage`. Until then, and just after a restart, the prediction is "no visible limit".
@@ -42,3 +44,9 @@ With `second_stage`:
 - A series counts as straight or accelerating until a curve of one stage has followed it more closely than a line, by more than noise or rounding explains. That then holds for the rest of the run.
 - The first stage before a drift can have any time constant up to `slowest`. A drift follows no curve, so it may restart.
 - Once the readings have ruled out a drift, or every curve of one stage, more readings don't let rounding excuse it. So a probe that has settled keeps its answer and both stages.
+
+When the tolerance is changed:
+- The latest ranges are judged again by the new tolerance. So a wider one can make the answer ready at once, and a narrower one leaves it ready only if the last `required_readings` ranges were all within it.
+- A series that passes for level only has a limit while its range is within the tolerance, so a change can give it one or take it away. Its earlier ranges count toward being ready, even if they were too wide to be shown at the time.
+- Earlier readings aren't tested again. If the latest was left out as a spike, there's no visible limit until the next. A spike that a wider tolerance let into the fits stays in.
+- Misses from before the change still count toward a restart, as they were measured then.
