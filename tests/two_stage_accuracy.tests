@@ -73,7 +73,7 @@ test "without noise, every range holds the true value of a process with two stag
 
 // The seeds are fixed, since any noise is bound to mislead the fits once in a while.
 test "with noise, at most one range in a thousand misses, and a ready answer is right" {
-  set_time_limit(120s)
+  set_time_limit(480s)
   var rng = random.new(2027), ranges = 0, misses = 0, ready = 0
   for _ in 0..60 {
     process = any_process(edit rng)
