@@ -214,6 +214,21 @@ fn likelihood(excess_error: F64, max_excess: F64) -> F64 {
   (-0.5 * standard_errors * standard_errors * excess_error / max_excess).exp()
 }
 
+// The lowest and the highest final value that a plausible curve has.
+data Range { low: F64, high: F64 }
+
+// Returns none if no limit is visible, whatever the tolerance.
+fn Consensus.range(self) -> Range? {
+  if @is_only_a_jump or @may_be_drifting or (@may_be_straight and @is_sloping) { return none }
+
+  low = @candidates.map(candidate => candidate.low).min() else panic("the best fit is plausible")
+  high = @candidates.map(candidate => candidate.high).max() else panic("the best fit is plausible")
+  Range { low, high }
+}
+
+// Returns the least tolerance that the plausible fits agree within, or none if there isn't one.
+pub fn Consensus.width(self) -> F64? { @range().map(range => range.high - range.low) }
+
 // Returns the prediction as of `seconds` after the first reading, or none if no limit is visible.
 pub fn Consensus.estimate(self, seconds: F64, tolerance: F64) -> Estimate? {
   claim if result is some(estimate) and estimate.has_range() {
@@ -223,10 +238,7 @@ pub fn Consensus.estimate(self, seconds: F64, tolerance: F64) -> Estimate? {
   claim if result is some(estimate) { @allows(estimate, tolerance) }
   claim if not (@may_be_straight or @may_be_drifting or @is_only_a_jump) { result is not none }
 
-  if @is_only_a_jump or @may_be_drifting or (@may_be_straight and @is_sloping) { return none }
-
-  low = @candidates.map(candidate => candidate.low).min() else panic("the best fit is plausible")
-  high = @candidates.map(candidate => candidate.high).max() else panic("the best fit is plausible")
+  Range { low, high } = try @range()
 
   // A level series could be the start of a slow one, until it's been level for long enough.
   if @may_be_straight and high - low > tolerance { return none }

@@ -1,5 +1,6 @@
 // The readings since the latest restart, and what they predict.
 
+import ./agreement { Agreement }
 import ./bank { Bank, Solution }
 import ./consensus {
   Consensus, Estimate, may_have_one_stage, ruled_out, simplest_curve, slowest_plausible,
@@ -30,8 +31,7 @@ pub type Run {
   pub readonly pace: Pace = Pace.new(),
   watch: Watch = Watch.new(),
   pub readonly estimate: Estimate? = none,
-  // How many readings in a row, up to the latest, had a range within the tolerance.
-  pub readonly agreed_for: Int = 0,
+  pub readonly agreement: Agreement = Agreement.new(),
 }
 
 pub fn Run.new(first: Reading, settings: Settings) -> Run {
@@ -42,9 +42,9 @@ pub fn Run.new(first: Reading, settings: Settings) -> Run {
 // The reading has to be later than the latest one. Returns false if the run has to start again.
 pub fn Run.add(edit self, reading: Reading, settings: Settings) -> Bool {
   claim identical(@first, old @first) and identical(@latest, reading)
-  claim @agreed_for
+  claim @agreement.streak
     == if @estimate is some(estimate) and estimate.width() <= settings.tolerance {
-      old @agreed_for + 1
+      old @agreement.streak + 1
     } else {
       0
     }
@@ -63,8 +63,10 @@ pub fn Run.add(edit self, reading: Reading, settings: Settings) -> Bool {
   // A stray may be the start of a disturbance, so nothing is predicted until the next reading.
   consensus = if verdict is :on_curve { @consensus(settings) } else { none }
   @estimate = consensus?.estimate(reading.seconds_since(@first), settings.tolerance)
-  agrees = @estimate is some(estimate) and estimate.width() <= settings.tolerance
-  @agreed_for = if agrees { @agreed_for + 1 } else { 0 }
+
+  // A level series has a width even while that's too wide for it to have an estimate.
+  width = consensus?.width() else F64.infinity()
+  @agreement.add(width, settings.tolerance, settings.required_readings)
 
   began_with_jump = consensus?.is_only_a_jump == true and @bank.reading_count >= jump_patience
   verdict is not :disturbed and not began_with_jump

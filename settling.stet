@@ -131,7 +131,7 @@ pub fn Predictor.add(edit self, at: Duration, value: F64) -> Prediction fails Ba
 pub fn Predictor.prediction(self) -> Prediction {
   run = @run else return :no_visible_limit
   estimate = run.estimate else return :no_visible_limit
-  if run.agreed_for >= @settings.required_readings {
+  if run.agreement.streak >= @settings.required_readings {
     :ready(estimate)
   } else {
     :tentative(estimate)
@@ -163,7 +163,7 @@ internal spec fn Prediction.agrees_within(self, tolerance: F64) -> Bool {
   @estimate() is some(estimate) and estimate.high - estimate.low <= tolerance
 }
 
-internal spec fn Predictor.agreed_for(self) -> Int { @run?.agreed_for else 0 }
+internal spec fn Predictor.agreed_for(self) -> Int { @run?.agreement.streak else 0 }
 
 internal spec fn Predictor.latest(self) -> Reading? { @run?.latest }
 
