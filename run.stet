@@ -30,6 +30,8 @@ pub type Run {
   noise: Noise,
   pub readonly pace: Pace = Pace.new(),
   watch: Watch = Watch.new(),
+  // Whether the latest reading was left out of the fits.
+  is_off_curve: Bool = false,
   pub readonly estimate: Estimate? = none,
   pub readonly agreement: Agreement = Agreement.new(),
 }
@@ -59,9 +61,9 @@ pub fn Run.add(edit self, reading: Reading, settings: Settings) -> Bool {
   @noise.add(reading)
   @pace.add(reading.rate_since(@latest))
   @latest = reading
+  @is_off_curve = verdict is not :on_curve
 
-  // A stray may be the start of a disturbance, so nothing is predicted until the next reading.
-  consensus = if verdict is :on_curve { @consensus(settings) } else { none }
+  consensus = @consensus(settings)
   @estimate = consensus?.estimate(reading.seconds_since(@first), settings.tolerance)
 
   // A level series has a width even while that's too wide for it to have an estimate.
@@ -72,6 +74,12 @@ pub fn Run.add(edit self, reading: Reading, settings: Settings) -> Bool {
   verdict is not :disturbed and not began_with_jump
 }
 
+// Predicts again from the same fits, after the tolerance has changed.
+pub fn Run.reassess(edit self, settings: Settings) {
+  @estimate = @consensus(settings)?.estimate(@latest.seconds_since(@first), settings.tolerance)
+  @agreement.recount(settings.tolerance)
+}
+
 pub fn Run.stages(self, settings: Settings) -> List<Stage> {
   if @estimate is none { return [] }
   solution = @solution else panic("an estimate comes from a solution")
@@ -79,7 +87,8 @@ pub fn Run.stages(self, settings: Settings) -> List<Stage> {
 }
 
 fn Run.consensus(self, settings: Settings) -> Consensus? {
-  if @pace.is_unrelenting() { return none }
+  // A stray may be the start of a disturbance, so nothing is predicted until the next reading.
+  if @is_off_curve or @pace.is_unrelenting() { return none }
   Consensus.of(try @solution, @history, @first.value, settings.resolution)
 }
 

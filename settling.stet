@@ -150,6 +150,14 @@ pub fn Predictor.stages(self) -> List<Stage> {
 // Returns the time of the first reading since the latest restart, or none if there hasn't been one.
 pub fn Predictor.started_at(self) -> Duration? { @run?.first.at }
 
+// Changes the tolerance, and keeps every reading. The prediction is for the new one at once.
+pub fn Predictor.set_tolerance(edit self, tolerance: Tolerance) {
+  if tolerance == @settings.tolerance { return }
+
+  @settings.tolerance = tolerance
+  if edit @run is some(run) { run.reassess(@settings) }
+}
+
 // Forgets every reading. The next one can have any time.
 pub fn Predictor.restart(edit self) {
   claim identical(self, Predictor.new(old @settings))
