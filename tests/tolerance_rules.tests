@@ -1,0 +1,141 @@
+// The rules that always hold, tried while the tolerance changes.
+import random
+import settling { Predictor, Settings }
+import ./series { decay, feed, measured, predictions_for, spread, staged, thermometer, warming }
+
+fn predictor_after(values: [F64], settings: Settings = thermometer) -> Predictor {
+  var predictor = Predictor.new(settings)
+  _ = feed(edit predictor, values)
+  predictor
+}
+
+test "a narrower tolerance takes back a ready answer, until enough ranges in a row are within it" {
+  values = measured(List.filled_by(60, warming), 1)
+  widths = predictions_for(values)[55..].filter_map(p => p.estimate()?.width())
+  widest = widths.max() else panic("there's a limit")
+  expect widths[4] < 0.99 * widest
+
+  var predictor = predictor_after(values, Settings { ..thermometer, tolerance: 1.0 })
+  predictor.set_tolerance(widest)
+  expect predictor.prediction() is :ready(_)
+  predictor.set_tolerance(0.99 * widest)
+  expect predictor.prediction() is :tentative(_)
+  predictor.set_tolerance(widest)
+  expect predictor.prediction() is :ready(_)
+}
+
+test "a level series gains and loses its limit with the tolerance" {
+  var predictor = predictor_after(List.filled(300, 20.0))
+  expect predictor.prediction() is :no_visible_limit
+
+  predictor.set_tolerance(1.0)
+  expect predictor.prediction() is :ready(estimate) and estimate.value == 20.0
+  expect predictor.stages().size == 1
+
+  predictor.set_tolerance(0.2)
+  expect predictor.prediction() is :no_visible_limit and predictor.stages() == []
+}
+
+test "no tolerance gives a sloping line a limit" {
+  values = measured(List.filled_by(60, second => 20.0 + 0.05 * F64(second)), 1)
+  var predictor = predictor_after(values, each(thermometer, staged()))
+  predictor.set_tolerance(1e100)
+  expect predictor.prediction() is :no_visible_limit
+}
+
+test "a change just after a spike doesn't bring the answer back, or let the spike count" {
+  var values = measured(List.filled_by(80, warming), 1)
+  values[70] += 2.0
+  var predictor = predictor_after(values[..71])
+  predictor.set_tolerance(10.0)
+  expect predictor.prediction() is :no_visible_limit and predictor.stages() == []
+
+  later = feed(edit predictor, values[71..], 71s)
+  expect later[3] is :tentative(_) and later[4] is :ready(_)
+  expect later.map(p => p.estimate()?.value)
+    == predictions_for(values)[71..].map(p => p.estimate()?.value)
+}
+
+test "a narrower tolerance notices a shift that the wider one would have let pass" {
+  values = List.filled_by(210, second => warming(second) + if second > 200 { 0.5 } else { 0.0 })
+  (tolerance, started_at) = each((10.0, 0s), (0.2, 203s))
+  var predictor = predictor_after(values[..200], Settings { ..thermometer, tolerance: 10.0 })
+  predictor.set_tolerance(tolerance)
+  _ = feed(edit predictor, values[200..], 200s)
+  expect predictor.started_at() == started_at
+}
+
+test "a change in the middle of a disturbance neither hides it nor undoes the restart" {
+  var predictor = predictor_after(List.filled_by(100, warming))
+  for second in 100..103 {
+    expect predictor.started_at() == 0s
+    _ = predictor.add(1s * second, 10.0)
+    predictor.set_tolerance(F64(second) / 100.0)
+  }
+
+  predictor.set_tolerance(1e100)
+  expect predictor.started_at() == 102s and predictor.prediction() is :no_visible_limit
+}
+
+test "a change doesn't bring on a restart that the new tolerance would have had earlier" {
+  var values = List.filled_by(21, second => decay(20.0, 37.0, 8.0, second).round_to(1))
+  for second in [5, 7, 18] { values[second] += 5.0 }
+  settings = Settings { tolerance: 0.2, resolution: 0.1, slowest: 100s }
+  expect predictor_after(values, Settings { ..settings, tolerance: 0.5 }).started_at() == 20s
+
+  var predictor = predictor_after(values, settings)
+  predictor.set_tolerance(0.5)
+  expect predictor.started_at() == 0s and predictor.prediction() is :tentative(_)
+}
+
+// That's so if each tolerance would leave out the same readings, and restart at the same ones. Up
+// to twice the resolution they all do, and so do any others if there's nothing to leave out.
+test "after any changes, it predicts as one that had the latest tolerance all along" (seed: u64) {
+  set_time_limit(120s)
+  var rng = random.new(seed)
+  settings = Settings {
+    ..if rng.chance(0.05) { staged() } else { thermometer },
+    resolution: 0.1,
+    required_readings: rng.between(1, 8),
+    slowest: 100s,
+  }
+
+  has_spikes = rng.chance(0.5)
+  from = if rng.chance(0.3) { 37.0 } else { 20.0 }
+  values = List.filled_by(40, second => {
+    spike = if has_spikes and rng.chance(0.04) { 5.0 } else { 0.0 }
+    decay(from, 37.0, 5.0, second).round_to(1) + spike
+  })
+
+  tolerances = if has_spikes { [0.2, 0.17, 0.15] } else { [0.2, 0.5, 3.0] }
+  var fixed = tolerances.map(tolerance => Predictor.new(Settings { ..settings, tolerance }))
+  var predictor = Predictor.new(settings), chosen = 0
+  for second, value in values {
+    for edit other in fixed { _ = other.add(1s * second, value) }
+    expect predictor.add(1s * second, value) == fixed[chosen].prediction()
+
+    while rng.chance(0.4) {
+      chosen = rng.below(fixed.size)
+      predictor.set_tolerance(tolerances[chosen])
+      expect predictor.prediction() == fixed[chosen].prediction()
+      expect predictor.stages() == fixed[chosen].stages()
+      expect predictor.started_at() == fixed[chosen].started_at()
+    }
+  }
+}
+
+test "a change that's taken back before the next reading leaves no trace" (seed: u64) {
+  set_time_limit(120s)
+  var rng = random.new(seed), predictor = Predictor.new(thermometer)
+  shift = spread(edit rng, 0.01, 5.0)
+  exact = List.filled_by(60, t => decay(20.0, 37.0, 8.0, t) + if t > 35 { shift } else { 0.0 })
+  values = measured(exact, rng.below(1000))
+
+  for second, expected in predictions_for(values) {
+    expect predictor.add(1s * second, values[second]) == expected
+    predictor.set_tolerance(spread(edit rng, 1e-99, 1e99))
+    expect predictor.prediction().estimate() is not some(estimate) or estimate.time_left >= 0s
+    predictor.set_tolerance(0.2)
+    expect predictor.prediction() == expected
+  }
+}
