@@ -92,6 +92,19 @@ fn Run.consensus(self, settings: Settings) -> Consensus? {
   Consensus.of(try @solution, @history, @first.value, settings.resolution)
 }
 
+// Whether the estimate is the one that the fits give under these settings.
+pub spec fn Run.has_estimate_for(self, settings: Settings) -> Bool {
+  identical(
+    @estimate,
+    @consensus(settings)?.estimate(@latest.seconds_since(@first), settings.tolerance),
+  )
+}
+
+// Whether two runs differ only in what a tolerance makes of their fits.
+pub spec fn Run.has_readings_of(self, other: Run) -> Bool {
+  identical(self, Run { ..other, estimate: @estimate, agreement: @agreement })
+}
+
 pub spec fn Run.has_fits_inside_estimate(self, settings: Settings) -> Bool {
   @estimate is some(estimate)
     and @consensus(settings) is some(consensus)

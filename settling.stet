@@ -68,6 +68,7 @@ BadReading is Shown {
 
 // All that a predictor knows about its readings is in `run`, so a restart has one thing to drop.
 pub type Predictor { pub readonly settings: Settings, run: Run? }
+  claim if @run is some(run) { run.has_estimate_for(@settings) }
 
 pub fn Predictor.new(settings: Settings) -> Predictor { Predictor { settings, run: none } }
 
@@ -152,6 +153,30 @@ pub fn Predictor.started_at(self) -> Duration? { @run?.first.at }
 
 // Changes the tolerance, and keeps every reading. The prediction is for the new one at once.
 pub fn Predictor.set_tolerance(edit self, tolerance: Tolerance) {
+  claim identical(@settings, Settings { ..old @settings, tolerance })
+  claim if tolerance == old @settings.tolerance { identical(self, old self) }
+
+  // No reading is lost, and nothing that the readings showed.
+  claim if old @run is some(before) {
+    @run is some(run) and run.has_readings_of(before)
+  } else {
+    @run is none
+  }
+
+  // An estimate's value and range don't move.
+  claim if @prediction().estimate() is some(after)
+      and (old self).prediction().estimate() is some(before) {
+    identical(after, Estimate { ..before, time_left: after.time_left })
+  }
+
+  // What's claimed of an estimate after a reading holds for the new tolerance.
+  claim if @run is some(run) and run.estimate is some(estimate) {
+    run.is_curved_or_level(@settings)
+      and if estimate.has_range() {
+        estimate.holds_its_value() and run.has_fits_inside_estimate(@settings)
+      }
+  }
+
   if tolerance == @settings.tolerance { return }
 
   @settings.tolerance = tolerance
