@@ -237,6 +237,11 @@ pub fn Consensus.estimate(self, seconds: F64, tolerance: F64) -> Estimate? {
 
   claim if result is some(estimate) { @allows(estimate, tolerance) }
   claim if not (@may_be_straight or @may_be_drifting or @is_only_a_jump) { result is not none }
+  claim if result is some(estimate) {
+    identical(@width(), some(estimate.width()))
+  } else {
+    (@width() else F64.infinity()) > tolerance or not tolerance.is_finite()
+  }
 
   Range { low, high } = try @range()
 

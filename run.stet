@@ -51,6 +51,14 @@ pub fn Run.add(edit self, reading: Reading, settings: Settings) -> Bool {
       0
     }
 
+  claim if @estimate is some(estimate) {
+    identical(@width(settings), estimate.width())
+  } else {
+    @width(settings) > settings.tolerance
+  }
+
+  claim if (old self).has_agreement_for(settings) { @has_agreement_for(settings) }
+  claim @agreement.follows(old @agreement, @width(settings), settings.required_readings)
   claim if @estimate is some(estimate) and estimate.has_range() {
     @has_fits_inside_estimate(settings) and estimate.holds_its_value()
   }
@@ -98,6 +106,18 @@ pub spec fn Run.has_estimate_for(self, settings: Settings) -> Bool {
     @estimate,
     @consensus(settings)?.estimate(@latest.seconds_since(@first), settings.tolerance),
   )
+}
+
+// Whether the streak is counted by these settings, and its latest width is that of the fits.
+pub spec fn Run.has_agreement_for(self, settings: Settings) -> Bool {
+  @agreement.is_counted_for(settings.tolerance, settings.required_readings)
+    and (@agreement.widths.size == 0
+      or identical(@agreement.widths[@agreement.widths.size - 1], @width(settings)))
+}
+
+// The width of the plausible fits' range at the latest reading. It doesn't depend on the tolerance.
+pub spec fn Run.width(self, settings: Settings) -> F64 {
+  @consensus(settings)?.width() else F64.infinity()
 }
 
 // Whether two runs differ only in what a tolerance makes of their fits.

@@ -2,6 +2,7 @@
 
 pub module
 
+import ./agreement { Agreement }
 import ./consensus
 import ./curve
 import ./disturbance { Watch }
@@ -69,6 +70,7 @@ BadReading is Shown {
 // All that a predictor knows about its readings is in `run`, so a restart has one thing to drop.
 pub type Predictor { pub readonly settings: Settings, run: Run? }
   claim if @run is some(run) { run.has_estimate_for(@settings) }
+  claim if @run is some(run) { run.has_agreement_for(@settings) }
 
 pub fn Predictor.new(settings: Settings) -> Predictor { Predictor { settings, run: none } }
 
@@ -104,6 +106,20 @@ pub fn Predictor.add(edit self, at: Duration, value: F64) -> Prediction fails Ba
     (result is :ready(_)) == (@agreed_for() >= @settings.required_readings)
   }
 
+  // The range's width is kept for a later tolerance to judge, until a restart.
+  claim if succeeds {
+    if result.estimate() is some(estimate) {
+      identical(@width(), estimate.width())
+    } else {
+      @width() > @settings.tolerance
+    }
+  }
+
+  claim if succeeds {
+    @agreement().follows((old self).agreement(), @width(), @settings.required_readings)
+      or (@agreement().widths.size == 0 and @width() == F64.infinity())
+  }
+
   // A range holds the predicted value, and all that the plausible fits predict.
   claim if succeeds and result.estimate() is some(estimate) and estimate.has_range() {
     estimate.holds_its_value()
@@ -130,6 +146,12 @@ pub fn Predictor.add(edit self, at: Duration, value: F64) -> Prediction fails Ba
 
 // Returns the prediction as of the latest reading.
 pub fn Predictor.prediction(self) -> Prediction {
+  // However the tolerance has changed, the latest ranges are judged by the one that it has now.
+  spec widths = @agreement().widths
+  claim (result is :ready(_))
+    == (widths.size == @settings.required_readings
+      and every i in 0..widths.size { widths[i] <= @settings.tolerance })
+
   run = @run else return :no_visible_limit
   estimate = run.estimate else return :no_visible_limit
   if run.agreement.streak >= @settings.required_readings {
@@ -162,6 +184,8 @@ pub fn Predictor.set_tolerance(edit self, tolerance: Tolerance) {
   } else {
     @run is none
   }
+
+  claim identical(@agreement().widths, (old self).agreement().widths)
 
   // An estimate's value and range don't move.
   claim if @prediction().estimate() is some(after)
@@ -197,6 +221,10 @@ internal spec fn Prediction.agrees_within(self, tolerance: F64) -> Bool {
 }
 
 internal spec fn Predictor.agreed_for(self) -> Int { @run?.agreement.streak else 0 }
+
+internal spec fn Predictor.agreement(self) -> Agreement { @run?.agreement else Agreement.new() }
+
+internal spec fn Predictor.width(self) -> F64 { @run?.width(@settings) else F64.infinity() }
 
 internal spec fn Predictor.latest(self) -> Reading? { @run?.latest }
 
