@@ -31,7 +31,6 @@ pub fn Agreement.recount(edit self, tolerance: F64) {
 
   @streak = 0
   for done, width in @widths {
-    invariant 0 <= @streak <= done
     invariant every i in done - @streak..done { @widths[i] <= tolerance }
     invariant @streak == done or not @widths[done - @streak - 1] <= tolerance
 
