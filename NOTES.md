@@ -1,7 +1,7 @@
 # Notes
 
 ## Open questions about the spec
-None.
+- **May the readings after a narrower tolerance restart over a spike that the wider one let in?** The spike bends the fits, so good readings then miss them. With a tolerance of 10, a reading that's 2 too high at 50 s and a change to 0.2 at 60 s, it restarts at 63 s, though neither tolerance would by itself. It does for now, since later readings are tested under the new tolerance. Taking the spike out would need stored readings, and excusing those misses could hide a real disturbance (rule 4).
 
 ## Decisions
 The owner has settled these.

@@ -65,6 +65,19 @@ test "a narrower tolerance notices a shift that the wider one would have let pas
   expect predictor.started_at() == started_at
 }
 
+// NOTES.md asks the owner about this restart, which neither tolerance would have had by itself.
+test "a spike that a wide tolerance let in can restart a narrower one, but no range misses" {
+  var values = List.filled_by(150, second => warming(second).round_to(2))
+  values[50] += 2.0
+  var predictor = predictor_after(values[..61], Settings { ..thermometer, tolerance: 10.0 })
+  predictor.set_tolerance(0.2)
+  expect predictor.started_at() == 0s
+
+  later = feed(edit predictor, values[61..], 61s)
+  expect predictor.started_at() == 63s and later.last() is some(:ready(_))
+  expect later.all(p => p.estimate() is not some(range) or range.low <= 37.0 <= range.high)
+}
+
 test "a change in the middle of a disturbance neither hides it nor undoes the restart" {
   var predictor = predictor_after(List.filled_by(100, warming))
   for second in 100..103 {
