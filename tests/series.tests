@@ -47,3 +47,35 @@ pub fn predictions_for(values: [F64], settings: Settings = thermometer) -> List<
   var predictor = Predictor.new(settings)
   feed(edit predictor, values)
 }
+
+// What a predictor says after the reading at `at`.
+pub data Answer { at: Duration, prediction: Prediction, started_at: Duration? }
+
+pub fn Answer.is_ready(self) -> Bool { @prediction is :ready(_) }
+
+pub fn Answer.misses(self, final_value: F64) -> Bool {
+  @prediction.estimate() is some(estimate) and not estimate.low <= final_value <= estimate.high
+}
+
+// Reads a probe at even gaps from 0s to `end`, with this noise, and rounds to the resolution.
+pub fn follow(
+  settings: Settings,
+  gap: Duration,
+  end: Duration,
+  probe: fn(F64) -> F64,
+  noise: F64 = 0.0,
+  seed: Int = 0,
+) -> List<Answer> {
+  var predictor = Predictor.new(settings), rng = random.new(seed)
+  List.filled_by(end / gap + 1, index => {
+    at = gap * index
+    exact = probe(at.float_seconds()) + noise * rng.normal()
+    value = if settings.resolution == 0.0 { exact } else { rounded(exact, settings.resolution) }
+    prediction = predictor.add(at, value)
+    Answer { at, prediction, started_at: predictor.started_at() }
+  })
+}
+
+pub fn since(answers: [Answer], at: Duration) -> List<Answer> {
+  answers.filter(answer => answer.at >= at)
+}

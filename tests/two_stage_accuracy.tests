@@ -1,6 +1,6 @@
 import random
 import settling { Bounds, Prediction, Predictor, Settings }
-import ./series { left, rounded, spread }
+import ./series { follow, left, rounded, since, spread, staged }
 
 // A process whose second stage is within the bounds. The time constants are in seconds.
 data Process {
@@ -117,6 +117,24 @@ test "the range holds the true value when the stages would fit almost as well sw
     at = 500ms * index
     expect not process.is_missed_by(predictor.add(at, process.value_at(at)))
   }
+}
+
+test "every range holds the true value when a large second stage is just above the least bound" {
+  answers = follow(Settings { ..staged(), tolerance: 0.5 }, 500ms, 87.5s, t => {
+    20.0 + 10.0 * left(t, 11.0) + 200.0 * left(t, 22.0)
+  })
+
+  expect not answers.any(answer => answer.misses(20.0))
+  expect since(answers, 50s).all(answer => answer.is_ready())
+}
+
+test "so it does if the readings aren't rounded" {
+  answers = follow(Settings { ..staged(), resolution: 0.0 }, 1s, 120s, t => {
+    20.0 + 5.0 * left(t, 10.0) + 100.0 * left(t, 22.0)
+  })
+
+  expect not answers.any(answer => answer.misses(20.0))
+  expect since(answers, 50s).all(answer => answer.is_ready())
 }
 
 fn dot(a: [F64], b: [F64]) -> F64 { List.filled_by(a.size, i => a[i] * b[i]).sum() }
