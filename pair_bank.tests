@@ -55,6 +55,35 @@ fn fit_directly(readings: [(F64, F64)], first_seconds: F64, second_seconds: F64)
   pair.solve(first, second, second.solve()).curve(first_seconds, second_seconds)
 }
 
+// A search that overlooks the true curve leaves it out of the range. That's likeliest when the
+// speeds are alike and one stage is much the larger, since either could then be the large one.
+test "wherever the second stage is within the bounds, the true curve isn't overlooked" {
+  set_time_limit(120s)
+  var rng = random.new(2027)
+  for _ in 0..600 {
+    greatest = rng.between(20, 160)
+    second = (18.0 * (F64(greatest) / 16.0).pow(rng.float())).clamp(20.0, F64(greatest))
+    first = second / 2.0 / 1.5.pow(rng.float())
+    (first_rise, second_rise) = (rng.normal(), 100.0.pow(1.5 * rng.float() - 0.5))
+    gap = second / F64(rng.between(10, 40))
+    readings = List.filled_by(rng.between(20, 60), index => {
+      seconds = gap * F64(index + 1)
+      (seconds, first_rise * progress(seconds, first) + second_rise * progress(seconds, second))
+    })
+
+    var bank = Bank.new(1h, Bounds { least: 20s, greatest: 1s * greatest })
+    for (seconds, value) in readings { bank.add(seconds, value) }
+    solution = bank.solve()
+    max_error = solution.error_blur() * 100.0.pow(rng.float())
+    curves = solution.pairs?.curves_within(max_error) else panic("it has bounds")
+    for direction in [1.0, -1.0] {
+      expect curves.any(curve => {
+        direction * (first_rise + second_rise - curve.final_value()) <= curve.fit.margin(max_error)
+      })
+    }
+  }
+}
+
 test "an interpolated pair matches one that was run at those speeds" (seed: u32) {
   var rng = random.new(seed), bank = Bank.new(1h, usual), readings = List<(F64, F64)>()
   second = 20.0 * 4.0.pow(rng.float())
