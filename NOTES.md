@@ -22,7 +22,7 @@ The owner has settled these.
 5. The range that I'm given holds the predicted value and what every plausible fit predicts, and it very rarely misses the true final value of a decay curve.
 6. A reading that's refused changes nothing.
 7. A slope only passes for level while the readings are too few, too coarse or too noisy to show it, and, rare chance aside, only if it's too slow to cover my tolerance within `slowest`.
-8. If my process has a second stage within my bounds, the range holds its true final value as reliably as it does for one stage: at most one range in a thousand misses with noise, and none with rounding alone. The exception is a glitch in the first reading, after which the range can miss, and be ready.
+8. If my process has a second stage anywhere within my bounds, up to their very ends, the range holds its true final value as reliably as it does for one stage: at most one range in a thousand misses with noise, and none with rounding alone. The exception is a glitch in the first reading, after which the range can miss, and be ready.
 9. Without `second_stage`, only curves of one stage are considered, and every answer is what it was before that setting existed.
 10. Changing the tolerance never loses a reading.
 11. If I never change the tolerance, or only set the one that I already have, every answer is exactly what it was before it could be changed.

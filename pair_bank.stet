@@ -11,7 +11,7 @@ import ./bank { fits_per_halving, lagrange_weight, position_of, reach, time_cons
 import ./curve { Curve }
 import ./fit { Fit, RunningFit }
 import ./pair { Change, PairFit, RunningPair }
-import ./search { Cost, survey }
+import ./search { Cost, survey, survey_closely }
 import ./settling { Bounds }
 
 // A first stage is over after this many time constants. All that are over by the second reading
@@ -167,11 +167,12 @@ fn Grid.cheapest(self, cost_of: readonly fn(PairFit) -> Cost) -> Found {
     else panic("there are two")
 }
 
-// Searches from the slowest second stage to column `to`.
+// Searches from the slowest second stage to column `to`. A row crosses the valleys, and that of a
+// large second stage is only a few columns wide.
 fn Grid.cheapest_in_row(self, row: F64, to: F64, cost_of: readonly fn(PairFit) -> Cost) -> Found {
   stencil = Stencil.at(row)
   fits = List.filled_by(size_to_reach(to), column => stencil.blend(index => @rows[index][column]))
-  column = survey(@layout.slow, to, at => cost_of(interpolate(fits, at)))
+  column = survey_closely(@layout.slow, to, at => cost_of(interpolate(fits, at)))
   Found { row, column, fit: interpolate(fits, column) }
 }
 

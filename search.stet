@@ -1,6 +1,6 @@
 // Searches along the bank's positions for the least cost.
 
-// A survey first takes samples this many positions apart. Costs change slowly, so that shows each
+// A survey first takes samples this many positions apart. If costs change slowly, that shows each
 // dip, even if its floor lies far below the samples.
 const wide_spacing = 4.0
 
@@ -45,10 +45,13 @@ pub type Cost = (F64, F64)
 
 // Returns the position from `from` to `to` with the least cost, which may have several dips.
 pub fn survey(from: F64, to: F64, cost_at: readonly fn(F64) -> Cost) -> F64 {
-  search_dips(from, to, wide_spacing, cost_at, (_, low, high) => {
-    search_dips(low, high, close_spacing, cost_at, (start, left, right) => {
-      find_least(start, left, right, floor_steps, cost_at)
-    })
+  search_dips(from, to, wide_spacing, cost_at, (_, low, high) => survey_closely(low, high, cost_at))
+}
+
+// This is for a cost whose dips can be too narrow to show between a survey's first samples.
+pub fn survey_closely(from: F64, to: F64, cost_at: readonly fn(F64) -> Cost) -> F64 {
+  search_dips(from, to, close_spacing, cost_at, (start, low, high) => {
+    find_least(start, low, high, floor_steps, cost_at)
   })
 }
 
