@@ -2,7 +2,7 @@
 // say that it still can't be all that an answer rests on.
 import random
 import settling { Predictor, Settings }
-import ./series { measured, predictions_for, rounded, spread, thermometer }
+import ./series { follow, left, measured, predictions_for, rounded, since, spread, thermometer }
 
 // For their first seconds, this line and this slow probe give the same readings.
 test "a spike in the second reading doesn't make a line or a slow curve look settled" {
@@ -51,4 +51,14 @@ test "a level series with an early spike is still believed in the end" {
   values[each(1..4)] += each(0.2, -0.5)
   predictions = predictions_for(values, Settings { ..thermometer, slowest: 1m })
   expect predictions[299] is :ready(estimate) and estimate.value.is_near(20.0, 0.02)
+}
+
+test "a spike of ten tolerances on a fast curve is left out, and the answer is soon back" {
+  (time_constant, spike_at) = each((3.0, 13.0), (5.0, 7.0))
+  answers = follow(thermometer, 1s, 900s, t => {
+    37.0 - 17.0 * left(t, time_constant) + if t == spike_at { 2.0 } else { 0.0 }
+  })
+
+  expect answers.all(answer => answer.started_at == 0s)
+  expect since(answers, 20s).all(answer => answer.is_ready() and not answer.misses(37.0))
 }
