@@ -1,8 +1,10 @@
-// A spike gets into the fits if it's small, or if it comes before the noise is known. These tests
-// say that it still can't be all that an answer rests on.
+// A spike that stands out from the noise is left out of the fits. One gets in if it's small, or if
+// it comes before the noise is known, but it still can't be all that an answer rests on.
 import random
 import settling { Predictor, Settings }
-import ./series { follow, left, measured, predictions_for, rounded, since, spread, thermometer }
+import ./series {
+  follow, left, measured, predictions_for, rounded, since, spread, staged, thermometer,
+}
 
 // For their first seconds, this line and this slow probe give the same readings.
 test "a spike in the second reading doesn't make a line or a slow curve look settled" {
@@ -61,4 +63,25 @@ test "a spike of ten tolerances on a fast curve is left out, and the answer is s
 
   expect answers.all(answer => answer.started_at == 0s)
   expect since(answers, 20s).all(answer => answer.is_ready() and not answer.misses(37.0))
+}
+
+// The seeds are fixed, since any noise is bound to mislead the fits once in a while.
+test "however fast a curve is, a spike that stands out from the noise is left out" {
+  set_time_limit(120s)
+  (settings, earliest) = each((thermometer, 7), (staged(), 11))
+  var rng = random.new(2027)
+  for seed in 0..30 {
+    time_constant = spread(edit rng, 1.0, 10.0)
+    rise = spread(edit rng, 5.0, 100.0) * if rng.chance(0.5) { 1.0 } else { -1.0 }
+    spike = spread(edit rng, 1.0, 5.0) * if rng.chance(0.5) { 1.0 } else { -1.0 }
+    spike_at = rng.between(earliest, 20)
+    noise = 0.01 * rng.float()
+    answers = follow(settings, 1s, 70s, noise: noise, seed: seed, probe: t => {
+      37.0 - rise * left(t, time_constant) + if t == F64(spike_at) { spike } else { 0.0 }
+    })
+
+    expect answers[spike_at].prediction is :no_visible_limit
+    expect answers.all(answer => answer.started_at == 0s)
+    expect answers[70].is_ready() and not answers[70].misses(37.0)
+  }
 }
