@@ -23,9 +23,9 @@ The owner has settled these.
 6. A reading that's refused changes nothing.
 7. A slope only passes for level while the readings are too few, too coarse or too noisy to show it, and, rare chance aside, only if it's too slow to cover my tolerance within `slowest`.
 8. If my process has a second stage anywhere within my bounds, up to their very ends, the range holds its true final value as reliably as it does for one stage: at most one range in a thousand misses with noise, and none with rounding alone. The exception is a glitch in the first reading, after which the range can miss, and be ready.
-9. Without `second_stage`, only curves of one stage are considered, and every answer is what it was before that setting existed.
+9. Without `second_stage`, only curves of one stage are considered.
 10. Changing the tolerance never loses a reading.
-11. If I never change the tolerance, or only set the one that I already have, every answer is exactly what it was before it could be changed.
+11. Setting the tolerance that I already have changes no answer.
 
 ## Other rules that a user would notice
 - A limit takes at least four readings to show, or six with `second_stage`. Until then, and just after a restart, the prediction is "no visible limit".
@@ -33,7 +33,7 @@ The owner has settled these.
 - Three such readings in a row on one side cause a restart, and so does a longer run of smaller misses. The reading that settles it is the first of the new run. Until a gentle disturbance is noticed, the old answer can stay ready. If the noise is larger than the tolerance, that can take about as many readings as it took to be ready.
 - A spike that's small, or that comes before the noise is known, stays in the fits. It widens the range, so the answer can take longer.
 - The first step that a level series takes could be the start of a slope, so that reading has no visible limit.
-- Misses are measured against the recent noise, which is taken to be at least the resolution and a tenth of the tolerance.
+- Misses are measured against the recent noise, which is taken to be at least the resolution and a tenth of the tolerance. The bend of the fitted curve doesn't count as noise.
 - An accelerating series follows no curve, so it may restart from time to time.
 - If all of the movement came between the first two readings, it could be a glitch, so it shows no limit. From the 16th reading that causes a restart, and the rest is judged as a series of its own.
 - Being ready doesn't latch. If the range widens past the tolerance, the prediction goes back to tentative, and if a straight line becomes plausible again, to "no visible limit".

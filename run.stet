@@ -149,7 +149,7 @@ fn Run.fit_unless_off_curve(edit self, reading: Reading, settings: Settings) -> 
   bank.add(seconds, value)
   solution = bank.solve()
 
-  if @solution is some(before) and @noise.deviation() is some(measured) {
+  if @solution is some(before) and @noise.deviation_around(before) is some(measured) {
     deviation = max(measured, max(settings.resolution, least_noise_share * settings.tolerance))
     miss = disturbance.miss(before, solution, seconds, value)
 

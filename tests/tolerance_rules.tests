@@ -91,10 +91,10 @@ test "a change in the middle of a disturbance neither hides it nor undoes the re
 }
 
 test "a change doesn't bring on a restart that the new tolerance would have had earlier" {
-  var values = List.filled_by(21, second => decay(20.0, 37.0, 8.0, second).round_to(1))
-  for second in [5, 7, 18] { values[second] += 5.0 }
+  var values = List.filled_by(13, second => decay(20.0, 37.0, 8.0, second).round_to(1))
+  for second in [6, 7, 9] { values[second] += 5.0 }
   settings = Settings { tolerance: 0.2, resolution: 0.1, slowest: 100s }
-  expect predictor_after(values, Settings { ..settings, tolerance: 0.5 }).started_at() == 20s
+  expect predictor_after(values, Settings { ..settings, tolerance: 0.5 }).started_at() == 9s
 
   var predictor = predictor_after(values, settings)
   predictor.set_tolerance(0.5)

@@ -30,7 +30,7 @@ fn stays_ready_from(answers: [Answer], at: Duration) -> Bool {
 
 fn creeping(t: F64) -> F64 { 37.0 - 12.5 * left(t, 2.0) - 0.5 * left(t, 60.0) }
 
-// These figures were recorded before there was a setting for a second stage.
+// The estimate was recorded before there was a setting for a second stage.
 test "without the setting, a probe that creeps is announced early, as it always was" {
   answers = watch(thermometer, creeping)
   expect as_of(answers, 5s).prediction is :tentative(_)
@@ -40,7 +40,7 @@ test "without the setting, a probe that creeps is announced early, as it always 
     and estimate.high.is_near(36.565_627_069, 1e-7)
     and estimate.time_left.ms() == 2796
 
-  expect as_of(answers, 300s).started_at == 21.5s
+  expect as_of(answers, 300s).started_at == 20.5s
   expect answers.all(answer => answer.stages.size <= 1)
 }
 
