@@ -1,7 +1,8 @@
 // Readings that are level and then jump follow no decay, though a fast one comes closer to them
 // than a straight line does.
+import random
 import settling { Settings }
-import ./series { follow, left, since, thermometer }
+import ./series { follow, left, since, spread, staged, thermometer }
 
 const lenient = Settings { ..thermometer, tolerance: 0.5 }
 
@@ -30,4 +31,31 @@ test "a line that begins with a jump never shows a limit" {
   })
 
   expect answers.all(answer => answer.prediction is :no_visible_limit)
+}
+
+// The seeds are fixed, since any noise is bound to mislead the fits once in a while.
+test "no jump that stands out, early or late, gives a line a limit or a curve a wrong answer" {
+  set_time_limit(120s)
+  (second_stage, runs) = each((none, 150), (staged().second_stage, 20))
+  is_straight = each(true, false)
+  var rng = random.new(2027)
+  for seed in 0..runs {
+    resolution = spread(edit rng, 0.001, 0.1)
+    noise = if rng.chance(0.5) { 0.0 } else { spread(edit rng, 0.002, 0.05) }
+    size = max(resolution, noise) * spread(edit rng, 8.0, 100.0)
+    jump = if rng.chance(0.5) { size } else { -size }
+    jump_at = spread(edit rng, 2.0, 40.0).floor()
+    settings = Settings { tolerance: spread(edit rng, 0.2, 1.0), resolution, second_stage }
+    time_constant = spread(edit rng, 1000.0, 3000.0)
+    answers = follow(settings, 100ms, 15s, noise: noise, seed: seed, probe: t => {
+      progress = if is_straight { t / time_constant } else { 1.0 - left(t, time_constant) }
+      20.0 + 17.0 * progress + if 10.0 * t < jump_at - 0.5 { jump } else { 0.0 }
+    })
+
+    if is_straight {
+      expect answers.all(answer => answer.prediction is :no_visible_limit)
+    }
+
+    expect not answers.any(answer => answer.is_ready() and answer.misses(37.0))
+  }
 }
