@@ -16,7 +16,7 @@ The owner has settled these.
 
 ## Rules that must always hold
 1. I'm never told that a prediction is ready until the plausible fits have agreed within my tolerance for as many readings in a row as I asked for. That's the tolerance that I have now, even for readings from before I changed it.
-2. A straight or accelerating series is reported as having no visible limit, even if two stages would fit it. The exceptions are a slope that's faint enough to pass for level (rule 7), a faint slope under noise that wanders, and a glitch in the first or second reading that's soon followed by a long pause.
+2. A straight or accelerating series is reported as having no visible limit, even if two stages would fit it. The exceptions are a slope that's faint enough to pass for level (rule 7), a faint slope under noise that wanders, a jump that's too small to stand out from the noise and the rounding, a glitch in the first or second reading that's soon followed by a long pause, and a spike just after a pause.
 3. Readings from before a restart never influence later predictions.
 4. When I disturb the process, the old answer is withdrawn and the prediction starts again.
 5. The range that I'm given holds the predicted value and what every plausible fit predicts, and it very rarely misses the true final value of a decay curve.
@@ -36,6 +36,7 @@ The owner has settled these.
 - Misses are measured against the recent noise, which is taken to be at least the resolution and a tenth of the tolerance. The bend of the fitted curve doesn't count as noise.
 - An accelerating series follows no curve, so it may restart from time to time.
 - If all of the movement came between the first two readings, it could be a glitch, so it shows no limit. From the 16th reading that causes a restart, and the rest is judged as a series of its own.
+- A later jump that got into the fits shows no limit either, while a straight line with that jump follows the readings more closely than any curve. Once it plainly does, that causes a restart, from the 16th reading on.
 - Being ready doesn't latch. If the range widens past the tolerance, the prediction goes back to tentative, and if a straight line becomes plausible again, to "no visible limit".
 - Two readings can't have the same time. After `restart()`, time may begin anywhere.
 

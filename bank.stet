@@ -7,6 +7,7 @@
 
 import ./curve { Curve }
 import ./fit { Fit, RunningFit, curve_parameters }
+import ./jump { Jumps }
 import ./pair { pair_parameters }
 import ./pair_bank { PairBank, PairSolution }
 import ./search { find_least }
@@ -33,6 +34,7 @@ const line_time_constant = 1e30
 pub type Bank {
   fits: List<RunningFit>,
   line: RunningFit,
+  jumps: Jumps = Jumps.new(),
   second_stage: Bounds?,
   // The time of the second reading decides how many pairs are needed, so they're made then.
   pairs: PairBank? = none,
@@ -66,6 +68,7 @@ pub fn Bank.add(edit self, seconds: F64, value: F64) {
 
   if edit @pairs is some(pairs) { pairs.add(@fits, @line, seconds, value) }
   for edit running in @fits { running.add(seconds, value) }
+  @jumps.add(@line)
   @line.add(seconds, value)
   @reading_count += 1
 }
@@ -77,6 +80,8 @@ pub type Solution {
   // This is the best fit of one stage.
   pub readonly best: Fit,
   pub readonly line: Fit,
+  // The error of a straight line that may jump once, after its second reading or later.
+  pub readonly jumping_line_error: F64,
   pub readonly pairs: PairSolution?,
   pub readonly level_error: F64,
   pub readonly reading_count: Int,
@@ -93,6 +98,7 @@ pub fn Bank.solve(self) -> Solution {
     best_position,
     best,
     line: @line.solve(),
+    jumping_line_error: @jumps.least_error(@line),
     pairs,
     level_error: @line.level_error(),
     reading_count: @reading_count,

@@ -9,6 +9,10 @@ import ./history { History, RuledOut }
 // look would need, since the fits are looked at after every reading.
 const standard_errors = 4.0
 
+// A line with a jump only has to beat every curve by this many to hold an answer back. That's
+// undone if later readings favor a curve, so it takes less than a restart does.
+const doubtful_standard_errors = 2.0
+
 // A fit is also plausible if it's within this many sways of the best, so that no one reading can
 // rule it out. One would do for a spike alone, and the rest is for the noise that comes with it.
 const sways_allowed = 3.0
@@ -52,8 +56,11 @@ pub type Consensus {
   may_be_straight: Bool,
   is_sloping: Bool,
   may_be_drifting: Bool,
-  // Whether all of the movement may have come between the first two readings. That's also how a
-  // glitch in the first one looks, so it says nothing about where the rest are heading.
+  // Whether what passes for a curve may be a jump, which says nothing about where the rest of the
+  // readings are heading.
+  may_be_a_jump: Bool,
+  // Whether it plainly is one, or all of the movement may have come between the first two readings.
+  // That's also how a glitch in the first one looks.
   pub readonly is_only_a_jump: Bool,
 }
 
@@ -103,15 +110,24 @@ pub fn Consensus.of(
   one_stage_freedom = F64(solution.reading_count - curve_parameters)
   max_jump_error =
     noise_bound(solution, history, solution.best, one_stage_freedom) + resolution * resolution
+  jumps_at_once = has_one_stage and solution.fastest().error <= max_jump_error
   Consensus {
     candidates,
     may_be_straight,
     is_sloping: not is_level_with_noise and not is_level_with_rounding,
     may_be_drifting: may_be_drifting(solution, history, resolution),
-    is_only_a_jump: has_one_stage
-      and not may_be_straight
-      and solution.fastest().error <= max_jump_error,
+    may_be_a_jump: not may_be_straight
+      and (jumps_at_once or is_beaten_by_a_jump(solution, resolution, doubtful_standard_errors)),
+    is_only_a_jump: not may_be_straight
+      and (jumps_at_once or is_beaten_by_a_jump(solution, resolution, standard_errors)),
   }
+}
+
+// Whether a straight line with a jump in it follows the readings more closely than any curve, by
+// this many standard errors, and by more than rounding explains.
+fn is_beaten_by_a_jump(solution: Solution, resolution: F64, errors: F64) -> Bool {
+  by_noise = error_within(solution, solution.jumping_line_error, errors, freedom(solution))
+  solution.best_curve().error() > max(by_noise, rounding_bound(solution, resolution))
 }
 
 // If these readings rule out a straight line, returns the slowest plausible fit's position.
@@ -185,11 +201,16 @@ fn independent_residuals(solution: Solution, fit: Fit) -> F64 {
   max(all * durbin_watson / (4.0 - durbin_watson), min(all, least_freedom))
 }
 
-// Returns the largest error that's worse than this fit's by no more than noise would explain. The
-// noise is only known from the residuals, so the factor approximates Student's t distribution.
+// Returns the largest error that's within this many standard errors of `error`. The noise is only
+// known from the residuals, so the factor approximates Student's t distribution.
+fn error_within(solution: Solution, error: F64, errors: F64, residual_count: F64) -> F64 {
+  factor = (errors * errors / (residual_count - 0.5)).exp()
+  max(error, solution.error_blur()) * factor + solution.error_blur()
+}
+
+// Returns the largest error that's worse than this fit's by no more than noise would explain.
 fn noise_bound(solution: Solution, history: History, fit: Fit, residual_count: F64) -> F64 {
-  factor = (standard_errors * standard_errors / (residual_count - 0.5)).exp()
-  by_residuals = max(fit.error, solution.error_blur()) * factor + solution.error_blur()
+  by_residuals = error_within(solution, fit.error, standard_errors, residual_count)
   max(by_residuals, fit.error + sways_allowed * history.sway)
 }
 
@@ -219,7 +240,7 @@ data Range { low: F64, high: F64 }
 
 // Returns none if no limit is visible, whatever the tolerance.
 fn Consensus.range(self) -> Range? {
-  if @is_only_a_jump or @may_be_drifting or (@may_be_straight and @is_sloping) { return none }
+  if @may_be_a_jump or @may_be_drifting or (@may_be_straight and @is_sloping) { return none }
 
   low = @candidates.map(candidate => candidate.low).min() else panic("the best fit is plausible")
   high = @candidates.map(candidate => candidate.high).max() else panic("the best fit is plausible")
@@ -236,7 +257,7 @@ pub fn Consensus.estimate(self, seconds: F64, tolerance: F64) -> Estimate? {
   }
 
   claim if result is some(estimate) { @allows(estimate, tolerance) }
-  claim if not (@may_be_straight or @may_be_drifting or @is_only_a_jump) { result is not none }
+  claim if not (@may_be_straight or @may_be_drifting or @may_be_a_jump) { result is not none }
   claim if result is some(estimate) {
     identical(@width(), some(estimate.width()))
   } else {
@@ -262,9 +283,9 @@ pub spec fn Consensus.is_inside(self, estimate: Estimate) -> Bool {
 }
 
 // Readings that may be straight only get an estimate if they may be level too, and the fits agree.
-// Those that may be drifting get none.
+// Those that may be drifting, or only a jump, get none.
 pub spec fn Consensus.allows(self, estimate: Estimate, tolerance: F64) -> Bool {
-  not @may_be_drifting
+  not (@may_be_drifting or @may_be_a_jump)
     and (not @may_be_straight or not (@is_sloping or estimate.high - estimate.low > tolerance))
 }
 

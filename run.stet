@@ -17,8 +17,8 @@ import ./settling { Settings }
 // restart over misses that its user wouldn't care about.
 const least_noise_share = 0.1
 
-// It can take this many readings to tell a fast curve from a jump after the first reading. A run
-// that still looks like a jump starts again, to be rid of that reading.
+// It can take this many readings to tell a fast curve from an early jump. A run that still looks
+// like a jump starts again, to be rid of the readings before it.
 const jump_patience = 16
 
 pub type Run {
