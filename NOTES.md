@@ -26,6 +26,7 @@ The owner has settled these.
 9. Without `second_stage`, only curves of one stage are considered.
 10. Changing the tolerance never loses a reading.
 11. Setting the tolerance that I already have changes no answer.
+12. I'm never given a ready answer that's far off when my readings plainly don't follow its curve. README.md says how plain that has to be.
 
 ## Other rules that a user would notice
 - A limit takes at least four readings to show, or six with `second_stage`. Until then, and just after a restart, the prediction is "no visible limit".
@@ -37,6 +38,7 @@ The owner has settled these.
 - An accelerating series follows no curve, so it may restart from time to time.
 - If all of the movement came between the first two readings, it could be a glitch, so it shows no limit. From the 16th reading that causes a restart, and the rest is judged as a series of its own.
 - A later jump that got into the fits shows no limit either, while a straight line with that jump follows the readings more closely than any curve. Once it plainly does, that causes a restart, from the 16th reading on.
+- While the readings plainly don't follow the best curve, its range is wider, by more the worse they follow it and the further it has to go. That causes no restart, and fades as the curve settles.
 - Being ready doesn't latch. If the range widens past the tolerance, the prediction goes back to tentative, and if a straight line becomes plausible again, to "no visible limit".
 - Two readings can't have the same time. After `restart()`, time may begin anywhere.
 

@@ -39,6 +39,7 @@ pub type Bank {
   // The time of the second reading decides how many pairs are needed, so they're made then.
   pairs: PairBank? = none,
   pub readonly reading_count: Int,
+  seconds: F64 = 0.0,
 }
 
 // The fastest curve is over within a microsecond, the least time that two readings can be apart.
@@ -71,6 +72,7 @@ pub fn Bank.add(edit self, seconds: F64, value: F64) {
   @jumps.add(@line)
   @line.add(seconds, value)
   @reading_count += 1
+  @seconds = seconds
 }
 
 // What the bank makes of its readings so far.
@@ -85,6 +87,8 @@ pub type Solution {
   pub readonly pairs: PairSolution?,
   pub readonly level_error: F64,
   pub readonly reading_count: Int,
+  // The time of the latest reading.
+  pub readonly seconds: F64,
 }
 
 // There's no solution until a reading has been added.
@@ -102,6 +106,7 @@ pub fn Bank.solve(self) -> Solution {
     pairs,
     level_error: @line.level_error(),
     reading_count: @reading_count,
+    seconds: @seconds,
   }
 }
 

@@ -4,6 +4,7 @@ import ./bank { Solution }
 import ./curve { Curve, to_duration }
 import ./fit { Fit, curve_parameters }
 import ./history { History, RuledOut }
+import ./misfit
 
 // A fit is plausible if it's within this many standard errors of the best. That's more than one
 // look would need, since the fits are looked at after every reading.
@@ -43,9 +44,15 @@ pub spec fn Estimate.holds_its_value(self) -> Bool { @value.is_nan() or @low <= 
 type Candidate { curve: Curve, value: F64, low: F64, high: F64, weight: F64 }
   claim not @high < @low
 
-fn Candidate.of(curve: Curve, best: Curve, max_error: F64, origin: F64) -> Candidate {
+fn Candidate.of(
+  curve: Curve,
+  best: Curve,
+  max_error: F64,
+  origin: F64,
+  allowance: F64,
+) -> Candidate {
   value = origin + curve.final_value()
-  margin = curve.fit.margin(max_error)
+  margin = curve.fit.margin(max_error) + allowance
   weight = likelihood(curve.error() - best.error(), max_error - best.error())
   Candidate { curve, value, low: value - margin, high: value + margin, weight }
 }
@@ -86,17 +93,20 @@ pub fn Consensus.of(
     none => (solution.slow_edge(max_error), max_error)
   }
 
-  has_one_stage = may_have_one_stage(solution, history, resolution)
-  fits = if has_one_stage { solution.fits_within(max_error, slow) } else { List<Fit>() }
-  var candidates = fits.map(fit => Candidate.of(Curve { fit }, best, max_error, origin))
-  if solution.pairs is some(pairs) {
-    curves = pairs.curves_within(max_error)
-    candidates.append(curves.map(curve => Candidate.of(curve, best, max_error, origin)))
-  }
-
   // Two stages can follow an accelerating series so well that a straight line isn't plausible.
   may_be_accelerating = solution.pairs is not none and not history.ruled_out.acceleration
   may_be_straight = solution.straight_error() <= max_straight_error or may_be_accelerating
+
+  // While a straight line is plausible, the range already reaches as far as the slowest curve goes.
+  allowance = if may_be_straight { 0.0 } else { misfit.allowance(solution, resolution) }
+
+  has_one_stage = may_have_one_stage(solution, history, resolution)
+  fits = if has_one_stage { solution.fits_within(max_error, slow) } else { List<Fit>() }
+  var candidates = fits.map(fit => Candidate.of(Curve { fit }, best, max_error, origin, allowance))
+  if solution.pairs is some(pairs) {
+    curves = pairs.curves_within(max_error)
+    candidates.append(curves.map(curve => Candidate.of(curve, best, max_error, origin, allowance)))
+  }
 
   // The noise is judged from the closest fit. A straight line that fits badly would overstate it,
   // and a series that has plainly moved could then pass for level.
