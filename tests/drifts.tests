@@ -1,6 +1,7 @@
 // With a second stage allowed, a probe that has settled has to be told from one that drifts.
+import random
 import settling { Settings }
-import ./series { follow, left, since, staged }
+import ./series { follow, left, since, spread, staged }
 
 const coarse = Settings { ..staged(), resolution: 0.1 }
 
@@ -23,4 +24,36 @@ test "a drift that would cover the tolerance within `slowest` is never ready" {
   slope = each(0.002, 0.0005)
   answers = follow(coarse, 2s, 1600s, t => 37.0 - 11.0 * left(t, 3.0) + slope * t)
   expect not answers.any(answer => answer.is_ready())
+}
+
+// The seeds are fixed, since noise can look like a drift.
+test "whatever the size of its second stage, a probe that has long been settled is ready" {
+  set_time_limit(120s)
+  noise_in_steps = each(0.0, 0.5)
+  var rng = random.new(2027)
+  for seed in 0..12 {
+    resolution = spread(edit rng, 0.02, 0.1)
+    size = resolution * spread(edit rng, 1.0, 8.0) * if rng.chance(0.7) { 1.0 } else { -1.0 }
+    (first, second) = (spread(edit rng, 4.0, 10.0), spread(edit rng, 20.0, 60.0))
+    final_value = 37.0 + rng.float()
+    settings = Settings { ..staged(), resolution }
+    answers = follow(
+      settings,
+      4s,
+      1400s,
+      noise: noise_in_steps * resolution,
+      seed: seed,
+      probe: t => { final_value - 8.0 * left(t, first) - size * left(t, second) },
+    )
+
+    expect since(answers, 1000s).all(answer => answer.is_ready() and not answer.misses(final_value))
+  }
+}
+
+test "however slow a drift is, it has no limit once the readings plainly show it" {
+  set_time_limit(120s)
+  slope = each(0.00002, -0.0001)
+  settings = Settings { ..staged(), tolerance: each(0.2, 10.0), resolution: 0.001 }
+  answers = follow(settings, 2s, 800s, t => 37.0 - 11.0 * left(t, 3.0) + slope * t)
+  expect since(answers, 700s).all(answer => answer.prediction is :no_visible_limit)
 }
