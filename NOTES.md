@@ -46,10 +46,11 @@ With `second_stage`:
 - A second stage within the bounds isn't a disturbance. But the rule on jumps still applies while one stage is plausible, so a first stage that's over by the second reading restarts if the second stage is still hidden at the 16th.
 - A series counts as straight or accelerating until a curve of one stage has followed it more closely than a line, by more than noise or rounding explains. That then holds for the rest of the run.
 - The first stage before a drift can have any time constant up to `slowest`. A drift follows no curve, so it may restart.
+- Once the best curve has settled, a drift only counts while it follows the readings more closely than one stage alone, by more than noise or rounding explains. A drift that counts takes the limit away, unless a curve that settles is plausible too, and the range is within the tolerance even when it's stretched to where the drift would be `slowest` from now.
 - Once the readings have ruled out a drift, or every curve of one stage, more readings don't let rounding excuse it. So a probe that has settled keeps its answer and both stages.
 
 When the tolerance is changed:
 - The latest ranges are judged again by the new tolerance. So a wider one can make the answer ready at once, and a narrower one leaves it ready only if the last `required_readings` ranges were all within it.
-- A series that passes for level only has a limit while its range is within the tolerance, so a change can give it one or take it away. Its earlier ranges count toward being ready, even if they were too wide to be shown at the time.
+- A series that passes for level, or a drift that passes for settled, only has a limit while its range is within the tolerance, so a change can give it one or take it away. Its earlier ranges count toward being ready, even if they were too wide to be shown at the time.
 - Earlier readings aren't tested again. If the latest was left out as a spike, there's no visible limit until the next. A spike that a wider tolerance let into the fits stays in.
 - Misses from before the change still count toward a restart, as they were measured then.

@@ -22,6 +22,9 @@ const sways_allowed = 3.0
 // trivial flaw in the curve's shape would hold back the answer long after the reading had settled.
 const least_freedom = 6.0
 
+// A curve has settled after this many time constants, with under 1% of the way to go.
+const time_constants_to_settle = 5.0
+
 // Where the readings are heading.
 pub data Estimate {
   // The predicted final value.
@@ -62,7 +65,7 @@ pub type Consensus {
   // Whether a straight line is plausible, or the slowest curve, or a series that accelerates.
   may_be_straight: Bool,
   is_sloping: Bool,
-  may_be_drifting: Bool,
+  drift: Drift?,
   // Whether what passes for a curve may be a jump, which says nothing about where the rest of the
   // readings are heading.
   may_be_a_jump: Bool,
@@ -125,7 +128,7 @@ pub fn Consensus.of(
     candidates,
     may_be_straight,
     is_sloping: not is_level_with_noise and not is_level_with_rounding,
-    may_be_drifting: may_be_drifting(solution, history, resolution),
+    drift: plausible_drift(solution, history, origin, resolution),
     may_be_a_jump: not may_be_straight
       and (jumps_at_once or is_beaten_by_a_jump(solution, resolution, doubtful_standard_errors)),
     is_only_a_jump: not may_be_straight
@@ -177,16 +180,36 @@ pub fn may_have_one_stage(solution: Solution, history: History, resolution: F64)
       <= shape_bound(solution, history, resolution, history.ruled_out.one_stage)
 }
 
-// Whether a first stage and then a steady drift is plausible, and that stage alone isn't.
-fn may_be_drifting(solution: Solution, history: History, resolution: F64) -> Bool {
-  pairs = solution.pairs else return false
+// A first stage and then a steady drift, which the readings may show.
+data Drift {
+  // Where it would take the readings in the slowest time constant from now.
+  end: F64,
+  // Whether it rules out every curve that settles.
+  is_plain: Bool,
+}
+
+// Returns the best drift if it's plausible, and its first stage alone isn't.
+fn plausible_drift(solution: Solution, history: History, origin: F64, resolution: F64) -> Drift? {
+  drift = try solution.pairs?.drift
+  if drift.error() > shape_bound(solution, history, resolution, history.ruled_out.drift) {
+    return none
+  }
 
   // The noise is judged from the closer fit, since curves that can't follow a drift overstate it.
+  // But long after a small second stage, a drift can be just plausible beside the best curve and
+  // one stage just not, with next to nothing between them. So the drift then has to beat that
+  // itself.
   best = solution.best_curve()
-  closest = if pairs.drift.error() < best.error() { pairs.drift.fit } else { best.fit }
-  by_noise = noise_bound(solution, history, closest, independent_residuals(solution, closest))
-  pairs.drift.error() <= shape_bound(solution, history, resolution, history.ruled_out.drift)
-    and solution.best.error > max(by_noise, rounding_bound(solution, resolution))
+  is_over = solution.seconds > time_constants_to_settle * best.fit.time_constant
+  fit = if is_over or drift.error() < best.error() { drift.fit } else { best.fit }
+  by_noise = noise_bound(solution, history, fit, independent_residuals(solution, fit))
+  max_error = max(by_noise, rounding_bound(solution, resolution))
+  if solution.best.error <= max_error { return none }
+
+  Drift {
+    end: origin + drift.value_at(solution.seconds + solution.slowest().time_constant),
+    is_plain: best.error() > max_error,
+  }
 }
 
 // Returns the best curve of one stage if that's plausible, and otherwise the best of two.
@@ -250,11 +273,14 @@ data Range { low: F64, high: F64 }
 
 // Returns none if no limit is visible, whatever the tolerance.
 fn Consensus.range(self) -> Range? {
-  if @may_be_a_jump or @may_be_drifting or (@may_be_straight and @is_sloping) { return none }
+  if @may_be_a_jump or @drift?.is_plain == true or (@may_be_straight and @is_sloping) {
+    return none
+  }
 
   low = @candidates.map(candidate => candidate.low).min() else panic("the best fit is plausible")
   high = @candidates.map(candidate => candidate.high).max() else panic("the best fit is plausible")
-  Range { low, high }
+  drift = @drift else return Range { low, high }
+  Range { low: min(low, drift.end), high: max(high, drift.end) }
 }
 
 // Returns the least tolerance that the plausible fits agree within, or none if there isn't one.
@@ -267,7 +293,7 @@ pub fn Consensus.estimate(self, seconds: F64, tolerance: F64) -> Estimate? {
   }
 
   claim if result is some(estimate) { @allows(estimate, tolerance) }
-  claim if not (@may_be_straight or @may_be_drifting or @may_be_a_jump) { result is not none }
+  claim if not (@may_be_straight or @drift is not none or @may_be_a_jump) { result is not none }
   claim if result is some(estimate) {
     identical(@width(), some(estimate.width()))
   } else {
@@ -276,8 +302,9 @@ pub fn Consensus.estimate(self, seconds: F64, tolerance: F64) -> Estimate? {
 
   Range { low, high } = try @range()
 
-  // A level series could be the start of a slow one, until it's been level for long enough.
-  if @may_be_straight and high - low > tolerance { return none }
+  // A level series could be the start of a slow one, until it's been level for long enough. And a
+  // drift only passes for settled if it's too slow to cover the tolerance.
+  if (@may_be_straight or @drift is not none) and high - low > tolerance { return none }
 
   // Only rounding could take a mean outside the range.
   value = (low + @weighted_mean(candidate => candidate.value - low)).clamp(low, high)
@@ -293,9 +320,15 @@ pub spec fn Consensus.is_inside(self, estimate: Estimate) -> Bool {
 }
 
 // Readings that may be straight only get an estimate if they may be level too, and the fits agree.
-// Those that may be drifting, or only a jump, get none.
+// Those that may be drifting only get one if they may have settled too, and the range holds the
+// drift's end and is still within the tolerance. Those that may be only a jump get none.
 pub spec fn Consensus.allows(self, estimate: Estimate, tolerance: F64) -> Bool {
-  not (@may_be_drifting or @may_be_a_jump)
+  not @may_be_a_jump
+    and (@drift is not some(drift)
+      or not (drift.is_plain
+        or drift.end < estimate.low
+        or drift.end > estimate.high
+        or estimate.width() > tolerance))
     and (not @may_be_straight or not (@is_sloping or estimate.high - estimate.low > tolerance))
 }
 

@@ -129,7 +129,7 @@ pub fn Predictor.add(edit self, at: Duration, value: F64) -> Prediction fails Ba
   }
 
   // While a straight line is plausible, only a series that passes for level has a limit. While a
-  // drift is, and no curve of one stage, none has, and nor has one that may be only a jump.
+  // drift is, only one that passes for settled has. One that may be only a jump has none.
   claim if succeeds and result is not :no_visible_limit {
     @run is some(run) and run.is_curved_or_level(@settings)
   }
