@@ -54,6 +54,8 @@ fn Candidate.of(
   origin: F64,
   allowance: F64,
 ) -> Candidate {
+  require not allowance < 0.0
+
   value = origin + curve.final_value()
   margin = curve.fit.margin(max_error) + allowance
   weight = likelihood(curve.error() - best.error(), max_error - best.error())
