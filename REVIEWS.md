@@ -1,4 +1,5 @@
 # Reviews
+Bugs 1, 2, 5, 6 and 7 have since been fixed, apart from a move during a pause. The owner has accepted the rest, which README.md gives as limits.
 
 ## 2027-01-08, at 89126c1
 I drove the package from a caller that isn't committed, with about 35,000 series built from a known answer. They had one stage or two, noise or rounding or neither, and even, uneven, bunched or interrupted timing. I added spikes, dropouts, moved probes, lines, accelerating series and changes of tolerance. I also tried refused readings, the largest times and values, a run of 500,000 readings and the README's examples. Nothing panicked, and no undisturbed curve of one stage got a wrong ready answer.

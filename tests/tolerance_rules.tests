@@ -65,7 +65,7 @@ test "a narrower tolerance notices a shift that the wider one would have let pas
   expect predictor.started_at() == started_at
 }
 
-// NOTES.md asks the owner about this restart, which neither tolerance would have had by itself.
+// The owner has accepted this restart, which neither tolerance would have had by itself.
 test "a spike that a wide tolerance let in can restart a narrower one, but no range misses" {
   var values = List.filled_by(150, second => warming(second).round_to(2))
   values[50] += 2.0
