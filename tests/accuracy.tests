@@ -1,6 +1,9 @@
 import random
 import settling { Predictor, Settings, largest_value }
-import ./series { decay, feed, measured, predictions_for, rounded, spread }
+import ./series {
+  any_scale, any_sign, decay, feed, measured, predictions_for, rounded, spread, unrounded,
+  whole_degrees,
+}
 
 // The seeds are fixed, since any noise is bound to mislead the fits once in a while.
 test "on random curves, a ready answer is right and a range rarely misses" {
@@ -8,7 +11,7 @@ test "on random curves, a ready answer is right and a range rarely misses" {
   var rng = random.new(2027), ranges = 0, misses = 0
   for seed in 0..60 {
     final_value = 200.0 * rng.float() - 100.0
-    start = final_value + (3.0 + 40.0 * rng.float()) * if rng.chance(0.5) { 1.0 } else { -1.0 }
+    start = final_value + (3.0 + 40.0 * rng.float()) * any_sign(edit rng)
     time_constant = 2.0 + 23.0 * rng.float()
     values = List.filled_by(120, second => decay(start, final_value, time_constant, second))
     predictions = predictions_for(measured(values, seed, noise: 0.06 * rng.float()))
@@ -30,7 +33,7 @@ test "on random curves, a ready answer is right and a range rarely misses" {
 test "without noise, every range holds the true value, however coarse the sensor" (seed: u64) {
   var rng = random.new(seed)
   final_value = 100.0 * rng.float()
-  rise = 10.0.pow(3.0 * rng.float() - 1.0) * if rng.chance(0.5) { 1.0 } else { -1.0 }
+  rise = 10.0.pow(3.0 * rng.float() - 1.0) * any_sign(edit rng)
   time_constant = 0.5 + 15.0 * rng.float()
   resolution = 0.2 * 10.0.pow(-2.0 * rng.float())
   slowest = 1s * rng.between(20, 200)
@@ -48,7 +51,7 @@ test "without noise, every range holds the true value, however coarse the sensor
 test "the range holds the true value even if every reading is off by almost half a step" {
   final_value = each(36.501, 37.499)
   values = List.filled_by(400, second => rounded(decay(37.0, final_value, 2.0, second), 1.0))
-  predictions = predictions_for(values, Settings { tolerance: 2.0, resolution: 1.0, slowest: 5s })
+  predictions = predictions_for(values, Settings { ..whole_degrees, slowest: 5s })
 
   expect values.all(value => value == 37.0) and predictions[399] is :ready(_)
   expect predictions
@@ -62,7 +65,7 @@ test "a flaw in the curve's shape that's far below the tolerance doesn't hold ba
     decay(20.0, 37.0, 30.0, second) + 0.002 * (F64(second) / 10.0).sin()
   })
 
-  predictions = predictions_for(values, Settings { tolerance: 0.2, resolution: 0.0 })
+  predictions = predictions_for(values, unrounded)
   expect predictions[70..].all(p => p is :ready(estimate) and estimate.value.is_near(37.0, 0.05))
 }
 
@@ -74,11 +77,6 @@ test "the unit of the readings makes no difference" {
   expect predictions_for(values.map(value => value * unit), settings)[79] is :ready(scaled)
     and (scaled.value / unit).is_near(plain.value, 1e-4)
     and (scaled.width() / unit).is_near(plain.width(), 1e-4)
-}
-
-// Returns a number of any size from 10^least to 10^most.
-fn any_scale(edit rng: random.Rng, least: Int, most: Int) -> F64 {
-  10.0.powi(rng.between(least, most))
 }
 
 test "at any scale of time, value and settings, an estimate is finite and in order" (seed: u64) {
@@ -107,7 +105,7 @@ test "at any scale of time, value and settings, an estimate is finite and in ord
 
 test "a probe that has settled stays ready, however many more readings say so" {
   values = List.filled_by(1300, second => rounded(decay(20.0, 30.0, 5.0, second), 1.0))
-  predictions = predictions_for(values, Settings { tolerance: 2.0, resolution: 1.0 })
+  predictions = predictions_for(values, whole_degrees)
   expect predictions[30..].all(p => p is :ready(estimate) and estimate.value.is_near(30.0, 0.5))
 }
 
@@ -118,7 +116,7 @@ test "long after any curve has settled, every reading is ready, and its range ho
   var rng = random.new(2027)
   for _ in 0..12 {
     resolution = spread(edit rng, 0.01, 0.1)
-    rise = resolution * spread(edit rng, 8.0, 16.0) * if rng.chance(0.5) { 1.0 } else { -1.0 }
+    rise = resolution * spread(edit rng, 8.0, 16.0) * any_sign(edit rng)
     final_value = 100.0 * rng.float()
     time_constant = spread(edit rng, 1.5, 4.0)
     slowest = 1s * spread(edit rng, 10.0, 3600.0).to_int_clamped()
@@ -171,7 +169,7 @@ fn ends_allowed(readings: [(F64, F64)], time_constant: F64, resolution: F64) -> 
 test "a range holds the end of every curve that rounding allows, at any speed" (seed: u64) {
   var rng = random.new(seed)
   resolution = spread(edit rng, 0.01, 0.1)
-  rise = resolution * spread(edit rng, 5.0, 100.0) * if rng.chance(0.5) { 1.0 } else { -1.0 }
+  rise = resolution * spread(edit rng, 5.0, 100.0) * any_sign(edit rng)
   time_constant = spread(edit rng, 1.0, 30.0)
 
   var predictor = Predictor.new(Settings { tolerance: 0.2, resolution, slowest: 10m })

@@ -1,6 +1,9 @@
 import random
 import settling { Predictor, Settings }
-import ./series { decay, feed, measured, predictions_for, rounded, spread, thermometer, warming }
+import ./series {
+  any_sign, decay, feed, measured, predictions_for, rounded, spread, thermometer, unrounded,
+  warming, whole_degrees,
+}
 
 // The probe is moved to another bath at second 100.
 fn moved_to(final_value: F64, seed: Int) -> List<F64> {
@@ -35,7 +38,7 @@ test "wherever and whenever the probe is moved, no ready answer is wrong for lon
     time_constant = 3.0 + 17.0 * rng.float()
     moved_at = rng.between(10, 100)
     from = decay(20.0, 37.0, time_constant, moved_at)
-    to = 37.0 + 30.0.pow(rng.float()) * if rng.chance(0.5) { 1.0 } else { -1.0 }
+    to = 37.0 + 30.0.pow(rng.float()) * any_sign(edit rng)
     values = List.filled_by(moved_at + 120, second => {
       if second < moved_at {
         decay(20.0, 37.0, time_constant, second)
@@ -132,7 +135,7 @@ test "noise alone doesn't restart a curve or a straight line" {
 }
 
 test "a jump is noticed even if it's tiny beside the distance that the readings have come" {
-  var predictor = Predictor.new(Settings { tolerance: 0.2, resolution: 0.0 })
+  var predictor = Predictor.new(unrounded)
   values = List.filled_by(1503, second => decay(0.0, 5000.0, 600.0, second))
   _ = feed(edit predictor, values[..1500])
   expect predictor.prediction() is :ready(_) and predictor.started_at() == 0s
@@ -141,13 +144,11 @@ test "a jump is noticed even if it's tiny beside the distance that the readings 
   expect predictor.started_at() == 1502s
 }
 
-const coarse = Settings { tolerance: 2.0, resolution: 1.0 }
-
 // Its readings stay on one value for a long time, so their jitter shows no noise at all.
 fn in_whole_degrees(second: Int) -> F64 { rounded(decay(20.0, 75.0, 30.0, second), 1.0) }
 
 test "a coarse sensor's steps don't restart a curve, or interrupt its answer" {
-  var predictor = Predictor.new(coarse)
+  var predictor = Predictor.new(whole_degrees)
   predictions = feed(edit predictor, List.filled_by(400, in_whole_degrees))
 
   expect predictor.started_at() == 0s
@@ -164,25 +165,24 @@ fn start_after_shift(values: [F64], from: Int, shift: F64, settings: Settings) -
 test "the noise is taken to be at least the resolution" {
   values = List.filled_by(340, in_whole_degrees)
   direction = each(1.0, -1.0)
-  expect start_after_shift(values, 300, direction * 1.0, coarse) == 0
-  expect 305 < start_after_shift(values, 300, direction * 2.0, coarse) <= 312
-  expect start_after_shift(values, 300, direction * 6.0, coarse) == 302
+  expect start_after_shift(values, 300, direction * 1.0, whole_degrees) == 0
+  expect 305 < start_after_shift(values, 300, direction * 2.0, whole_degrees) <= 312
+  expect start_after_shift(values, 300, direction * 6.0, whole_degrees) == 302
 }
 
 // It could be a curve that ends near the boundary between two steps, but it could be a shift too.
 test "a reading that stays a whole step off a settled curve restarts it in the end" {
   values = List.filled_by(2100, in_whole_degrees)
-  expect 2045 <= start_after_shift(values, 2000, each(1.0, -1.0), coarse) <= 2055
+  expect 2045 <= start_after_shift(values, 2000, each(1.0, -1.0), whole_degrees) <= 2055
 }
 
 test "the noise is taken to be at least a tenth of the tolerance" {
-  exact = Settings { tolerance: 0.2, resolution: 0.0 }
   values = List.filled_by(200, warming)
   direction = each(1.0, -1.0)
-  expect start_after_shift(values, 100, direction * 0.01, exact) == 0
-  expect start_after_shift(values, 100, direction * 0.03, exact) == 0
-  expect 103 < start_after_shift(values, 100, direction * 0.06, exact) <= 108
-  expect start_after_shift(values, 100, direction * 0.12, exact) == 102
+  expect start_after_shift(values, 100, direction * 0.01, unrounded) == 0
+  expect start_after_shift(values, 100, direction * 0.03, unrounded) == 0
+  expect 103 < start_after_shift(values, 100, direction * 0.06, unrounded) <= 108
+  expect start_after_shift(values, 100, direction * 0.12, unrounded) == 102
 }
 
 // The last step comes late, so the residuals stay on one side for many readings.
@@ -195,7 +195,7 @@ test "a curve that ends just past a step of the sensor isn't taken for a jump" {
 test "an undisturbed curve never restarts, wherever it ends between two steps" (seed: u64) {
   var rng = random.new(seed)
   resolution = spread(edit rng, 0.01, 0.1)
-  rise = resolution * spread(edit rng, 8.0, 100.0) * if rng.chance(0.5) { 1.0 } else { -1.0 }
+  rise = resolution * spread(edit rng, 8.0, 100.0) * any_sign(edit rng)
   time_constant = spread(edit rng, 1.5, 6.0)
 
   // An end that's near the boundary between two steps is the hardest.
@@ -228,7 +228,7 @@ test "however noisy the sensor, an answer that a shift has made wrong doesn't st
   // Averaging takes longer by the square of the noise.
   patience = 100 * noise_in_tolerances * noise_in_tolerances
   for seed in 0..5 {
-    shift = spread(edit rng, 0.25, 0.6) * if rng.chance(0.5) { 1.0 } else { -1.0 }
+    shift = spread(edit rng, 0.25, 0.6) * any_sign(edit rng)
     noise = 0.2 * F64(noise_in_tolerances)
     var predictor = Predictor.new(Settings { ..thermometer, slowest: 2m })
     _ = feed(edit predictor, measured(List.filled_by(4 * patience, warming), seed, noise))

@@ -1,19 +1,20 @@
 // With a second stage allowed, a probe that has settled has to be told from one that drifts.
 import random
 import settling { Settings }
-import ./series { follow, left, since, spread, staged }
+import ./series { any_sign, follow, left, since, spread, staged }
 
-const coarse = Settings { ..staged(), resolution: 0.1 }
+const staged_in_tenths = Settings { ..staged(), resolution: 0.1 }
 
 test "a probe with a small second stage keeps its answer once it has settled" {
-  answers = follow(coarse, 2s, 1600s, t => 37.06 - 11.0 * left(t, 5.0) - 0.3 * left(t, 60.0))
+  answers =
+    follow(staged_in_tenths, 2s, 1600s, t => 37.06 - 11.0 * left(t, 5.0) - 0.3 * left(t, 60.0))
   expect since(answers, 600s).all(answer => answer.is_ready() and not answer.misses(37.06))
 }
 
 // slow/settled.sh tries 100 runs. The seeds are fixed, since noise can look like a drift.
 test "so does one with noise" {
   set_time_limit(120s)
-  answers = follow(coarse, 2s, 1600s, noise: 0.05, seed: each(0..8), probe: t => {
+  answers = follow(staged_in_tenths, 2s, 1600s, noise: 0.05, seed: each(0..8), probe: t => {
     37.0 - 2.0 * left(t, 10.0) - 0.3 * left(t, 40.0)
   })
 
@@ -22,7 +23,7 @@ test "so does one with noise" {
 
 test "a drift that would cover the tolerance within `slowest` is never ready" {
   slope = each(0.002, 0.0005)
-  answers = follow(coarse, 2s, 1600s, t => 37.0 - 11.0 * left(t, 3.0) + slope * t)
+  answers = follow(staged_in_tenths, 2s, 1600s, t => 37.0 - 11.0 * left(t, 3.0) + slope * t)
   expect not answers.any(answer => answer.is_ready())
 }
 
@@ -33,7 +34,7 @@ test "whatever the size of its second stage, a probe that has long been settled 
   var rng = random.new(2027)
   for seed in 0..12 {
     resolution = spread(edit rng, 0.02, 0.1)
-    size = resolution * spread(edit rng, 1.0, 8.0) * if rng.chance(0.7) { 1.0 } else { -1.0 }
+    size = resolution * spread(edit rng, 1.0, 8.0) * any_sign(edit rng, plus_chance: 0.7)
     (first, second) = (spread(edit rng, 4.0, 10.0), spread(edit rng, 20.0, 60.0))
     final_value = 37.0 + rng.float()
     settings = Settings { ..staged(), resolution }

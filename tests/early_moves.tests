@@ -2,9 +2,7 @@
 // follow no one decay, and the best one can end far from either bath.
 import random
 import settling { Predictor, Settings }
-import ./series { follow, left, rounded, since, spread, thermometer }
-
-const lenient = Settings { ..thermometer, tolerance: 0.5 }
+import ./series { follow, left, rounded, since, spread, thermometer, within }
 
 // It heads from `start` toward 37, and from `moved_at` on toward `to`.
 data Move { start: F64, time_constant: F64, moved_at: F64, to: F64 }
@@ -16,7 +14,7 @@ fn Move.value_at(self, t: F64) -> F64 {
 
 test "a probe that's moved early is only ready with a range that holds its new value" {
   probe = Move { start: 32.0, time_constant: 60.0, moved_at: 9.0, to: 36.0 }
-  answers = follow(lenient, 100ms, 300s, t => probe.value_at(t))
+  answers = follow(within(0.5), 100ms, 300s, t => probe.value_at(t))
   expect not answers.any(answer => answer.is_ready() and answer.misses(36.0))
   expect since(answers, 300s) is [last] and last.is_ready()
 }
@@ -30,7 +28,8 @@ test "so is one whose sensor is coarse" {
 }
 
 test "a probe that isn't quite one decay still gets its answer" {
-  answers = follow(lenient, 500ms, 600s, t => 37.0 - 17.0 * left(t, 30.0) - 0.05 * left(t, 100.0))
+  answers =
+    follow(within(0.5), 500ms, 600s, t => 37.0 - 17.0 * left(t, 30.0) - 0.05 * left(t, 100.0))
   expect answers.all(answer => answer.started_at == 0s)
   expect since(answers, 40s).all(answer => {
     answer.prediction is :ready(estimate) and estimate.value.is_near(37.0, 0.1)

@@ -3,7 +3,7 @@
 // They lower `slowest`, since that's what lets a level series be believed within a few readings.
 import random
 import settling { Predictor, Settings }
-import ./series { measured, predictions_for, rounded, spread, thermometer }
+import ./series { any_sign, gentle_shapes, measured, predictions_for, rounded, spread, thermometer }
 
 const hasty = Settings { ..thermometer, slowest: 2m }
 
@@ -54,28 +54,17 @@ test "a faint line with noise has no limit once it has moved well past that nois
   expect predictions[shows_at..].all(prediction => prediction is :no_visible_limit)
 }
 
-type Shape = straight | square | growing
-
-// Each of these has a slope of 1 at some time in its first minute.
-fn Shape.height(self, t: F64) -> F64 {
-  match self {
-    :straight => t
-    :square => t * t / 100.0
-    :growing => 40.0 * (t / 40.0).expm1()
-  }
-}
-
 // The seeds are fixed, since any noise is bound to mislead the fits once in a while.
 test "a series only passes for level if it's too slow to cover the tolerance within `slowest`" {
   set_time_limit(120s)
-  shape = each(Shape.all)
+  shape = each(gentle_shapes)
   is_noisy = each(false, true)
   var rng = random.new(2027), fastest_passed = 0.0
   for _ in 0..50 {
     slowest = spread(edit rng, 2.0, 300.0)
     resolution = spread(edit rng, 0.002, 0.1)
     noise = if is_noisy { spread(edit rng, 0.002, 0.1) } else { 0.0 }
-    slope = spread(edit rng, 0.2, 5.0) * 0.2 / slowest * if rng.chance(0.5) { 1.0 } else { -1.0 }
+    slope = spread(edit rng, 0.2, 5.0) * 0.2 / slowest * any_sign(edit rng)
     start = 20.0 + rng.float()
     var predictor = Predictor.new(Settings {
       tolerance: 0.2,
@@ -104,11 +93,11 @@ test "a series only passes for level if it's too slow to cover the tolerance wit
 // A few steps in a few readings could be noise, so this waits for four steps and twenty readings.
 test "however its readings are bunched, a series has no limit once they've moved by four steps" {
   set_time_limit(120s)
-  shape = each(Shape.all)
+  shape = each(gentle_shapes)
   var rng = random.new(2027), checked = 0
   for _ in 0..16 {
     resolution = spread(edit rng, 0.01, 0.1)
-    slope = resolution * spread(edit rng, 0.02, 0.1) * if rng.chance(0.5) { 1.0 } else { -1.0 }
+    slope = resolution * spread(edit rng, 0.02, 0.1) * any_sign(edit rng)
     start = 20.0 + rng.float()
     slowest = 1s * spread(edit rng, 2.0, 60.0).to_int_clamped()
     var predictor = Predictor.new(Settings { tolerance: 0.2, resolution, slowest })

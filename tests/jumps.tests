@@ -2,9 +2,7 @@
 // than a straight line does.
 import random
 import settling { Settings }
-import ./series { follow, left, since, spread, staged, thermometer }
-
-const lenient = Settings { ..thermometer, tolerance: 0.5 }
+import ./series { any_sign, follow, left, since, spread, staged, within }
 
 // Its first three readings are too low, if it's read ten times a second.
 fn slow_after_a_jump(t: F64) -> F64 {
@@ -12,7 +10,7 @@ fn slow_after_a_jump(t: F64) -> F64 {
 }
 
 test "a slow curve that begins with a jump is only ready near its final value" {
-  answers = follow(lenient, 100ms, 600s, slow_after_a_jump)
+  answers = follow(within(0.5), 100ms, 600s, slow_after_a_jump)
   expect not answers.any(answer => answer.is_ready() and answer.misses(37.0))
   expect since(answers, 450s).all(answer => answer.is_ready())
 }
@@ -20,13 +18,13 @@ test "a slow curve that begins with a jump is only ready near its final value" {
 test "with noise, it isn't ready early either" {
   set_time_limit(120s)
   for seed in 0..100 {
-    answers = follow(lenient, 100ms, 30s, slow_after_a_jump, noise: 0.02, seed: seed)
+    answers = follow(within(0.5), 100ms, 30s, slow_after_a_jump, noise: 0.02, seed: seed)
     expect not answers.any(answer => answer.is_ready())
   }
 }
 
 test "a line that begins with a jump never shows a limit" {
-  answers = follow(Settings { ..lenient, resolution: 0.1 }, 1s, 900s, t => {
+  answers = follow(Settings { tolerance: 0.5, resolution: 0.1 }, 1s, 900s, t => {
     20.0 + 0.003 * t - if t < 3.0 { 1.0 } else { 0.0 }
   })
 
@@ -42,8 +40,7 @@ test "no jump that stands out, early or late, gives a line a limit or a curve a 
   for seed in 0..runs {
     resolution = spread(edit rng, 0.001, 0.1)
     noise = if rng.chance(0.5) { 0.0 } else { spread(edit rng, 0.002, 0.05) }
-    size = max(resolution, noise) * spread(edit rng, 8.0, 100.0)
-    jump = if rng.chance(0.5) { size } else { -size }
+    jump = max(resolution, noise) * spread(edit rng, 8.0, 100.0) * any_sign(edit rng)
     jump_at = spread(edit rng, 2.0, 40.0).floor()
     settings = Settings { tolerance: spread(edit rng, 0.2, 1.0), resolution, second_stage }
     time_constant = spread(edit rng, 1000.0, 3000.0)

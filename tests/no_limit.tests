@@ -1,31 +1,21 @@
 import settling { Predictor, Settings }
-import ./series { decay, feed, measured, predictions_for, rounded, thermometer }
-
-type Shape = straight | square | fifth_power | growing | doubling
-
-fn height(shape: Shape, second: Int) -> F64 {
-  t = F64(second)
-  match shape {
-    :straight => t
-    :square => t * t
-    :fifth_power => t.powi(5)
-    :growing => (t / 20.0).exp()
-    :doubling => t.exp2()
-  }
+import ./series {
+  decay, feed, measured, predictions_for, rounded, steep_shapes, thermometer, unrounded,
 }
 
 test "an exact straight or accelerating series never shows a limit" {
-  shape = each(Shape.all)
+  shape = each(steep_shapes)
   scale = each(1e-12, -0.1, 1e6)
-  settings = Settings { tolerance: 0.2, resolution: 0.0, slowest: each(2s, 1h) }
-  values = List.filled_by(60, second => scale * height(shape, second))
+  settings = Settings { ..unrounded, slowest: each(2s, 1h) }
+  values = List.filled_by(60, second => scale * shape.height(F64(second)))
   expect predictions_for(values, settings).all(prediction => prediction is :no_visible_limit)
 }
 
 test "nor does one with noise and rounding" {
-  shape = each(Shape.all)
+  shape = each(steep_shapes)
   scale = each(0.002, -0.1)
-  values = measured(List.filled_by(200, second => 20.0 + scale * height(shape, second)), each(0..2))
+  values =
+    measured(List.filled_by(200, second => 20.0 + scale * shape.height(F64(second))), each(0..2))
   expect predictions_for(values).all(prediction => prediction is :no_visible_limit)
 }
 
@@ -65,7 +55,7 @@ test "a second reading that's a few steps short shows a curve, and goes on showi
 }
 
 test "an exactly level series has a limit from its fourth reading" {
-  predictions = predictions_for(List.filled(4, 21.5), Settings { tolerance: 0.2, resolution: 0.0 })
+  predictions = predictions_for(List.filled(4, 21.5), unrounded)
   expect predictions[..3].all(prediction => prediction is :no_visible_limit)
   expect predictions[3] is :tentative(estimate) and estimate.value == 21.5
 }

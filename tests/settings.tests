@@ -1,19 +1,19 @@
 // The defaults and the limits that README.md promises.
-import sim
-import tasks
 import settling {
   BadReading, Predictor, ReadingCount, Resolution, Settings, TimeConstant, Tolerance,
 }
-import ./series { decay, predictions_for, staged, thermometer }
-
-const exact = Settings { tolerance: 0.2, resolution: 0.0 }
+import sim
+import tasks
+import ./series { decay, predictions_for, staged, thermometer, unrounded }
 
 test "the defaults are five readings and an hour, and no second stage" {
-  expect exact.required_readings == 5 and exact.slowest == 1h and exact.second_stage is none
+  settings = Settings { tolerance: 0.2, resolution: 0.0 }
+  expect settings.required_readings == 5 and settings.slowest == 1h
+  expect settings.second_stage is none
 }
 
 test "a curve has a limit if it's just faster than `slowest`, and none if it's just slower" {
-  (settings, slowest) = each((exact, 3600.0), (Settings { ..exact, slowest: 2m }, 120.0))
+  (settings, slowest) = each((unrounded, 3600.0), (Settings { ..unrounded, slowest: 2m }, 120.0))
   faster = List.filled_by(300, second => decay(20.0, 37.0, 0.99 * slowest, second))
   slower = List.filled_by(300, second => decay(20.0, 37.0, 1.01 * slowest, second))
 
@@ -61,7 +61,7 @@ test "a value can be as large as 1e100, and no larger" {
 
 test "readings can span all of a Duration's range" {
   gap = 1us * (1 << 56)
-  var predictor = Predictor.new(Settings { ..exact, slowest: gap * 16 })
+  var predictor = Predictor.new(Settings { ..unrounded, slowest: gap * 16 })
   for step in 0..=32 {
     _ = predictor.add(gap * (step - 16), decay(20.0, 37.0, 10.0, step))
   }

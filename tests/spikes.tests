@@ -3,7 +3,7 @@
 import random
 import settling { Predictor, Settings }
 import ./series {
-  follow, left, measured, predictions_for, rounded, since, spread, staged, thermometer,
+  any_sign, follow, left, measured, predictions_for, rounded, since, spread, staged, thermometer,
 }
 
 // For their first seconds, this line and this slow probe give the same readings.
@@ -28,7 +28,7 @@ test "no spike, early or late, large or small, gives a line a limit or a curve a
   for _ in 0..16 {
     resolution = spread(edit rng, 0.005, 0.1)
     noise = resolution * spread(edit rng, 0.05, 2.0)
-    spike = resolution * spread(edit rng, 3.0, 300.0) * if rng.chance(0.5) { 1.0 } else { -1.0 }
+    spike = resolution * spread(edit rng, 3.0, 300.0) * any_sign(edit rng)
     rise = spread(edit rng, 1.0, 20.0)
 
     // It takes this many readings to move by a step, so the spike is all that there is to see.
@@ -72,8 +72,8 @@ test "however fast a curve is, a spike that stands out from the noise is left ou
   var rng = random.new(2027)
   for seed in 0..30 {
     time_constant = spread(edit rng, 1.0, 10.0)
-    rise = spread(edit rng, 5.0, 100.0) * if rng.chance(0.5) { 1.0 } else { -1.0 }
-    spike = spread(edit rng, 1.0, 5.0) * if rng.chance(0.5) { 1.0 } else { -1.0 }
+    rise = spread(edit rng, 5.0, 100.0) * any_sign(edit rng)
+    spike = spread(edit rng, 1.0, 5.0) * any_sign(edit rng)
     spike_at = rng.between(earliest, 20)
     noise = 0.01 * rng.float()
     answers = follow(settings, 1s, 70s, noise: noise, seed: seed, probe: t => {

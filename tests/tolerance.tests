@@ -2,9 +2,7 @@
 import settling { Estimate, Prediction, Predictor, Settings }
 import sim
 import tasks
-import ./series { decay, feed, left, predictions_for, staged, thermometer, warming }
-
-fn within(tolerance: F64) -> Settings { Settings { ..thermometer, tolerance } }
+import ./series { decay, feed, left, predictions_for, staged, thermometer, warming, within }
 
 fn readings_of(probe: fn(Int) -> F64) -> List<F64> {
   List.filled_by(301, second => probe(second).round_to(2))

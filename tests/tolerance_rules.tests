@@ -1,7 +1,9 @@
 // The rules that always hold, tried while the tolerance changes.
 import random
 import settling { Predictor, Settings }
-import ./series { decay, feed, measured, predictions_for, spread, staged, thermometer, warming }
+import ./series {
+  decay, feed, measured, predictions_for, spread, staged, thermometer, warming, within,
+}
 
 fn predictor_after(values: [F64], settings: Settings = thermometer) -> Predictor {
   var predictor = Predictor.new(settings)
@@ -15,7 +17,7 @@ test "a narrower tolerance takes back a ready answer, until enough ranges in a r
   widest = widths.max() else panic("there's a limit")
   expect widths[4] < 0.99 * widest
 
-  var predictor = predictor_after(values, Settings { ..thermometer, tolerance: 1.0 })
+  var predictor = predictor_after(values, within(1.0))
   predictor.set_tolerance(widest)
   expect predictor.prediction() is :ready(_)
   predictor.set_tolerance(0.99 * widest)
@@ -59,7 +61,7 @@ test "a change just after a spike doesn't bring the answer back, or let the spik
 test "a narrower tolerance notices a shift that the wider one would have let pass" {
   values = List.filled_by(210, second => warming(second) + if second > 200 { 0.5 } else { 0.0 })
   (tolerance, started_at) = each((10.0, 0s), (0.2, 203s))
-  var predictor = predictor_after(values[..200], Settings { ..thermometer, tolerance: 10.0 })
+  var predictor = predictor_after(values[..200], within(10.0))
   predictor.set_tolerance(tolerance)
   _ = feed(edit predictor, values[200..], 200s)
   expect predictor.started_at() == started_at
@@ -69,7 +71,7 @@ test "a narrower tolerance notices a shift that the wider one would have let pas
 test "a spike that a wide tolerance let in can restart a narrower one, but no range misses" {
   var values = List.filled_by(150, second => warming(second).round_to(2))
   values[50] += 2.0
-  var predictor = predictor_after(values[..61], Settings { ..thermometer, tolerance: 10.0 })
+  var predictor = predictor_after(values[..61], within(10.0))
   predictor.set_tolerance(0.2)
   expect predictor.started_at() == 0s
 

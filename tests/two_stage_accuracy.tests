@@ -1,6 +1,6 @@
 import random
 import settling { Bounds, Prediction, Predictor, Settings }
-import ./series { follow, left, rounded, since, spread, staged }
+import ./series { any_sign, follow, left, rounded, since, spread, staged }
 
 // A process whose second stage is within the bounds. The time constants are in seconds.
 data Process {
@@ -29,7 +29,7 @@ fn any_process(edit rng: random.Rng) -> Process {
 
 fn any_size(edit rng: random.Rng) -> F64 {
   if rng.chance(0.1) { return 0.0 }
-  spread(edit rng, 0.05, 30.0) * if rng.chance(0.5) { 1.0 } else { -1.0 }
+  spread(edit rng, 0.05, 30.0) * any_sign(edit rng)
 }
 
 fn Process.value_at(self, at: Duration) -> F64 {

@@ -1,7 +1,10 @@
 // The rules that hold for one stage, tried with a second stage allowed.
 import random
 import settling { Bounds, Predictor, Settings, largest_value }
-import ./series { decay, feed, left, measured, predictions_for, rounded, spread, staged }
+import ./series {
+  Shape, any_scale, any_sign, decay, feed, gentle_shapes, left, measured, predictions_for, rounded,
+  spread, staged,
+}
 
 fn lagging(second: Int) -> F64 {
   37.0 - 11.0 * left(F64(second), 3.0) - 2.0 * left(F64(second), 40.0)
@@ -24,7 +27,7 @@ test "wherever and whenever the probe is moved, it restarts, and no ready answer
   var rng = random.new(2027)
   for seed in 0..12 {
     moved_at = rng.between(10, 120)
-    to = 37.0 + spread(edit rng, 2.0, 30.0) * if rng.chance(0.5) { 1.0 } else { -1.0 }
+    to = 37.0 + spread(edit rng, 2.0, 30.0) * any_sign(edit rng)
     values = List.filled_by(moved_at + 200, second => {
       if second < moved_at { return lagging(second) }
       to + (to - lagging(moved_at)) * (lagging(second - moved_at) - 37.0) / 13.0
@@ -48,7 +51,7 @@ test "noise and a second stage within the bounds don't cause a restart" {
   for seed in 0..20 {
     second = spread(edit rng, 20.0, 80.0)
     first = second / spread(edit rng, 2.0, 400.0)
-    size = spread(edit rng, 2.0, 20.0) * if rng.chance(0.5) { 1.0 } else { -1.0 }
+    size = spread(edit rng, 2.0, 20.0) * any_sign(edit rng)
     values =
       List.filled_by(150, t => 37.0 - 10.0 * left(F64(t), first) - size * left(F64(t), second))
     var predictor = Predictor.new(staged())
@@ -57,20 +60,9 @@ test "noise and a second stage within the bounds don't cause a restart" {
   }
 }
 
-type Shape = straight | square | growing | bend
-
-fn Shape.height(self, t: F64) -> F64 {
-  match self {
-    :straight => t
-    :square => t * t / 100.0
-    :growing => 40.0 * (t / 40.0).expm1()
-    :bend => t + 20.0 * (1.0 + ((t - 30.0) / 5.0).exp()).ln()
-  }
-}
-
 test "a straight or accelerating series with noise has no limit, even after an early spike" {
   set_time_limit(120s)
-  shape = each(Shape.all)
+  shape = each(gentle_shapes + [Shape.bend])
   slope = each(0.002, -0.1)
   var values = measured(List.filled_by(120, t => 20.0 + slope * shape.height(F64(t))), 1)
   values[each(0, 1, 4)] += each(0.0, 3.0)
@@ -103,11 +95,6 @@ test "a probe that has settled stays ready, and keeps both stages" {
     .all(p => p is :ready(estimate) and estimate.low <= 37.0 <= estimate.high)
 
   expect predictor.stages().size == 2
-}
-
-// Returns a number of any size from 10^least to 10^most.
-fn any_scale(edit rng: random.Rng, least: Int, most: Int) -> F64 {
-  10.0.powi(rng.between(least, most))
 }
 
 test "at any scale of time, value and bounds, an estimate is finite and in order" (seed: u64) {
