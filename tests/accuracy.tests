@@ -1,8 +1,8 @@
 import random
 import settling { Predictor, Settings, largest_value }
 import ./series {
-  any_scale, any_sign, decay, feed, measured, predictions_for, rounded, spread, unrounded,
-  whole_degrees,
+  any_scale, any_sign, decay, each_second, feed, measured, predictions_for, rounded, spread,
+  unrounded, warming, whole_degrees,
 }
 
 // The seeds are fixed, since any noise is bound to mislead the fits once in a while.
@@ -13,7 +13,7 @@ test "on random curves, a ready answer is right and a range rarely misses" {
     final_value = 200.0 * rng.float() - 100.0
     start = final_value + (3.0 + 40.0 * rng.float()) * any_sign(edit rng)
     time_constant = 2.0 + 23.0 * rng.float()
-    values = List.filled_by(120, second => decay(start, final_value, time_constant, second))
+    values = each_second(120, t => decay(start, final_value, time_constant, t))
     predictions = predictions_for(measured(values, seed, noise: 0.06 * rng.float()))
 
     expect predictions.any(prediction => prediction is :ready(_))
@@ -50,7 +50,7 @@ test "without noise, every range holds the true value, however coarse the sensor
 
 test "the range holds the true value even if every reading is off by almost half a step" {
   final_value = each(36.501, 37.499)
-  values = List.filled_by(400, second => rounded(decay(37.0, final_value, 2.0, second), 1.0))
+  values = each_second(400, t => rounded(decay(37.0, final_value, 2.0, t), 1.0))
   predictions = predictions_for(values, Settings { ..whole_degrees, slowest: 5s })
 
   expect values.all(value => value == 37.0) and predictions[399] is :ready(_)
@@ -61,9 +61,7 @@ test "the range holds the true value even if every reading is off by almost half
 
 // Every residual is then smooth, which would otherwise make them count for almost nothing.
 test "a flaw in the curve's shape that's far below the tolerance doesn't hold back the answer" {
-  values = List.filled_by(100, second => {
-    decay(20.0, 37.0, 30.0, second) + 0.002 * (F64(second) / 10.0).sin()
-  })
+  values = each_second(100, t => { warming(t) + 0.002 * (t / 10.0).sin() })
 
   predictions = predictions_for(values, unrounded)
   expect predictions[70..].all(p => p is :ready(estimate) and estimate.value.is_near(37.0, 0.05))
@@ -71,7 +69,7 @@ test "a flaw in the curve's shape that's far below the tolerance doesn't hold ba
 
 test "the unit of the readings makes no difference" {
   unit = each(1e-95, 1e-9, 1e95)
-  values = measured(List.filled_by(80, second => decay(20.0, 37.0, 30.0, second)), 1)
+  values = measured(each_second(80, warming), 1)
   settings = Settings { tolerance: 0.2 * unit, resolution: 0.01 * unit }
   :ready(plain) = predictions_for(values)[79] else panic("it isn't ready")
   expect predictions_for(values.map(value => value * unit), settings)[79] is :ready(scaled)
@@ -94,7 +92,7 @@ test "at any scale of time, value and settings, an estimate is finite and in ord
   var at = -1us * (1 << 60)
   for step in 0..24 {
     at += 1us * if rng.chance(0.1) { 1 << rng.between(0, 55) } else { gap }
-    on_curve = decay(size, 0.0, 5.0, step) + noise * rng.normal()
+    on_curve = decay(size, 0.0, 5.0, F64(step)) + noise * rng.normal()
     prediction = predictor.add(at, if rng.chance(0.03) { -largest_value } else { on_curve })
     expect prediction.estimate() is not some(estimate)
       or (estimate.width().is_finite()
@@ -104,7 +102,7 @@ test "at any scale of time, value and settings, an estimate is finite and in ord
 }
 
 test "a probe that has settled stays ready, however many more readings say so" {
-  values = List.filled_by(1300, second => rounded(decay(20.0, 30.0, 5.0, second), 1.0))
+  values = each_second(1300, t => rounded(decay(20.0, 30.0, 5.0, t), 1.0))
   predictions = predictions_for(values, whole_degrees)
   expect predictions[30..].all(p => p is :ready(estimate) and estimate.value.is_near(30.0, 0.5))
 }
@@ -120,8 +118,8 @@ test "long after any curve has settled, every reading is ready, and its range ho
     final_value = 100.0 * rng.float()
     time_constant = spread(edit rng, 1.5, 4.0)
     slowest = 1s * spread(edit rng, 10.0, 3600.0).to_int_clamped()
-    values = List.filled_by(1000, second => {
-      value = decay(final_value - rise, final_value, time_constant, second)
+    values = each_second(1000, t => {
+      value = decay(final_value - rise, final_value, time_constant, t)
       rounded(value + noise_in_steps * resolution * rng.normal(), resolution)
     })
 
@@ -175,7 +173,7 @@ test "a range holds the end of every curve that rounding allows, at any speed" (
   var predictor = Predictor.new(Settings { tolerance: 0.2, resolution, slowest: 10m })
   var readings = List<(F64, F64)>(), second = 0
   for _ in 0..rng.between(8, 24) {
-    value = rounded(decay(0.0, rise, time_constant, second), resolution)
+    value = rounded(decay(0.0, rise, time_constant, F64(second)), resolution)
     _ = predictor.add(1s * second, value)
     if predictor.started_at() == 1s * second { readings.clear() }
     readings.push((F64(second), value))

@@ -1,21 +1,13 @@
 import random
 import settling { Predictor, Settings }
 import ./series {
-  any_sign, decay, feed, measured, predictions_for, rounded, spread, thermometer, unrounded,
-  warming, whole_degrees,
+  any_sign, decay, each_second, feed, measured, moved, predictions_for, rounded, spread,
+  thermometer, unrounded, warming, whole_degrees,
 }
 
 // The probe is moved to another bath at second 100.
 fn moved_to(final_value: F64, seed: Int) -> List<F64> {
-  values = List.filled_by(260, second => {
-    if second < 100 {
-      warming(second)
-    } else {
-      decay(warming(100), final_value, 30.0, second - 100)
-    }
-  })
-
-  measured(values, seed)
+  measured(each_second(260, t => moved(warming, 100.0, final_value, t)), seed)
 }
 
 test "moving the probe withdraws the answer, and leads to the new one" {
@@ -37,14 +29,9 @@ test "wherever and whenever the probe is moved, no ready answer is wrong for lon
   for seed in 0..30 {
     time_constant = 3.0 + 17.0 * rng.float()
     moved_at = rng.between(10, 100)
-    from = decay(20.0, 37.0, time_constant, moved_at)
     to = 37.0 + 30.0.pow(rng.float()) * any_sign(edit rng)
-    values = List.filled_by(moved_at + 120, second => {
-      if second < moved_at {
-        decay(20.0, 37.0, time_constant, second)
-      } else {
-        decay(from, to, time_constant, second - moved_at)
-      }
+    values = each_second(moved_at + 120, t => {
+      moved(x => decay(20.0, 37.0, time_constant, x), F64(moved_at), to, t)
     })
 
     predictions = predictions_for(measured(values, seed), Settings { ..thermometer, slowest: 2m })
@@ -67,7 +54,7 @@ test "after a disturbance it behaves as a new predictor does" {
 
 test "a jump withdraws the answer at once, and restarts on its third reading" {
   var predictor = Predictor.new(thermometer)
-  _ = feed(edit predictor, measured(List.filled_by(100, warming), 1))
+  _ = feed(edit predictor, measured(each_second(100, warming), 1))
   expect predictor.prediction() is :ready(_)
 
   value = each(30.0, 37.0, 1e100)
@@ -77,7 +64,7 @@ test "a jump withdraws the answer at once, and restarts on its third reading" {
 }
 
 test "a lone spike is left out of the fits, and the agreement has to be earned again" {
-  var values = measured(List.filled_by(100, warming), 1), predictor = Predictor.new(thermometer)
+  var values = measured(each_second(100, warming), 1), predictor = Predictor.new(thermometer)
   values[80] = each(85.0, -127.0, 9.9e37)
   predictions = feed(edit predictor, values)
 
@@ -88,7 +75,7 @@ test "a lone spike is left out of the fits, and the agreement has to be earned a
 }
 
 test "spikes on alternate sides aren't a disturbance" {
-  var values = measured(List.filled_by(100, warming), 1), predictor = Predictor.new(thermometer)
+  var values = measured(each_second(100, warming), 1), predictor = Predictor.new(thermometer)
   for second in 80..84 {
     values[second] = if second % 2 == 0 { 85.0 } else { -127.0 }
   }
@@ -102,8 +89,8 @@ test "spikes on alternate sides aren't a disturbance" {
 
 test "a sensor that gets much noisier is trusted again, and doesn't stall the answer" {
   var predictor = Predictor.new(thermometer)
-  values = List.filled_by(300, second => {
-    warming(second) + if second < 100 { 0.0 } else if second % 2 == 0 { 0.15 } else { -0.15 }
+  values = each_second(300, t => {
+    warming(t) + if t < 100.0 { 0.0 } else if t % 2.0 == 0.0 { 0.15 } else { -0.15 }
   })
 
   expect feed(edit predictor, values)[299] is :ready(estimate) and estimate.value.is_near(37.0, 0.1)
@@ -112,7 +99,7 @@ test "a sensor that gets much noisier is trusted again, and doesn't stall the an
 
 test "the readings may begin before the probe is dipped" {
   wait = each(1, 2, 5, 9, 40)
-  values = measured(List.filled_by(wait + 100, second => warming(max(second - wait, 0))), 1)
+  values = measured(each_second(wait + 100, t => warming(max(t - F64(wait), 0.0))), 1)
   predictions = predictions_for(values)
 
   expect predictions[wait + 99] is :ready(_)
@@ -120,15 +107,14 @@ test "the readings may begin before the probe is dipped" {
 }
 
 test "a spike that comes before the noise is known doesn't stall the answer" {
-  var values = measured(List.filled_by(100, warming), 1)
+  var values = measured(each_second(100, warming), 1)
   values[each(0..4)] = 85.0
   expect predictions_for(values)[99] is :ready(estimate) and estimate.value.is_near(37.0, 0.1)
 }
 
 test "noise alone doesn't restart a curve or a straight line" {
   is_straight = each(false, true)
-  values =
-    List.filled_by(600, second => if is_straight { 0.1 * F64(second) } else { warming(second) })
+  values = each_second(600, t => if is_straight { 0.1 * t } else { warming(t) })
   var predictor = Predictor.new(thermometer)
   _ = feed(edit predictor, measured(values, 1, noise: each(0.0, 0.02, 0.5)))
   expect predictor.started_at() == 0s
@@ -136,7 +122,7 @@ test "noise alone doesn't restart a curve or a straight line" {
 
 test "a jump is noticed even if it's tiny beside the distance that the readings have come" {
   var predictor = Predictor.new(unrounded)
-  values = List.filled_by(1503, second => decay(0.0, 5000.0, 600.0, second))
+  values = each_second(1503, t => decay(0.0, 5000.0, 600.0, t))
   _ = feed(edit predictor, values[..1500])
   expect predictor.prediction() is :ready(_) and predictor.started_at() == 0s
 
@@ -145,11 +131,11 @@ test "a jump is noticed even if it's tiny beside the distance that the readings 
 }
 
 // Its readings stay on one value for a long time, so their jitter shows no noise at all.
-fn in_whole_degrees(second: Int) -> F64 { rounded(decay(20.0, 75.0, 30.0, second), 1.0) }
+fn in_whole_degrees(t: F64) -> F64 { rounded(decay(20.0, 75.0, 30.0, t), 1.0) }
 
 test "a coarse sensor's steps don't restart a curve, or interrupt its answer" {
   var predictor = Predictor.new(whole_degrees)
-  predictions = feed(edit predictor, List.filled_by(400, in_whole_degrees))
+  predictions = feed(edit predictor, each_second(400, in_whole_degrees))
 
   expect predictor.started_at() == 0s
   expect predictions[126..].all(p => p is :ready(estimate) and estimate.value.is_near(75.0, 0.5))
@@ -163,7 +149,7 @@ fn start_after_shift(values: [F64], from: Int, shift: F64, settings: Settings) -
 }
 
 test "the noise is taken to be at least the resolution" {
-  values = List.filled_by(340, in_whole_degrees)
+  values = each_second(340, in_whole_degrees)
   direction = each(1.0, -1.0)
   expect start_after_shift(values, 300, direction * 1.0, whole_degrees) == 0
   expect 305 < start_after_shift(values, 300, direction * 2.0, whole_degrees) <= 312
@@ -172,12 +158,12 @@ test "the noise is taken to be at least the resolution" {
 
 // It could be a curve that ends near the boundary between two steps, but it could be a shift too.
 test "a reading that stays a whole step off a settled curve restarts it in the end" {
-  values = List.filled_by(2100, in_whole_degrees)
+  values = each_second(2100, in_whole_degrees)
   expect 2045 <= start_after_shift(values, 2000, each(1.0, -1.0), whole_degrees) <= 2055
 }
 
 test "the noise is taken to be at least a tenth of the tolerance" {
-  values = List.filled_by(200, warming)
+  values = each_second(200, warming)
   direction = each(1.0, -1.0)
   expect start_after_shift(values, 100, direction * 0.01, unrounded) == 0
   expect start_after_shift(values, 100, direction * 0.03, unrounded) == 0
@@ -188,7 +174,7 @@ test "the noise is taken to be at least a tenth of the tolerance" {
 // The last step comes late, so the residuals stay on one side for many readings.
 test "a curve that ends just past a step of the sensor isn't taken for a jump" {
   var predictor = Predictor.new(Settings { tolerance: 0.2, resolution: 0.1 })
-  values = List.filled_by(100, second => rounded(decay(36.052, 37.052, 2.5, second), 0.1))
+  values = each_second(100, t => rounded(decay(36.052, 37.052, 2.5, t), 0.1))
   expect feed(edit predictor, values)[99] is :ready(_) and predictor.started_at() == 0s
 }
 
@@ -200,8 +186,8 @@ test "an undisturbed curve never restarts, wherever it ends between two steps" (
 
   // An end that's near the boundary between two steps is the hardest.
   final_value = resolution * (300.5 + spread(edit rng, 0.001, 0.5).copysign(rise))
-  values = List.filled_by(100, second => {
-    rounded(decay(final_value - rise, final_value, time_constant, second), resolution)
+  values = each_second(100, t => {
+    rounded(decay(final_value - rise, final_value, time_constant, t), resolution)
   })
 
   var predictor = Predictor.new(Settings { tolerance: 0.2, resolution })
@@ -211,7 +197,7 @@ test "an undisturbed curve never restarts, wherever it ends between two steps" (
 
 // This sensor's answers come from averaging, since its noise is larger than the tolerance.
 test "a shift of more than the tolerance is noticed, even if it's smaller than the noise" {
-  values = List.filled_by(2400, second => warming(second) + if second < 2000 { 0.0 } else { 0.3 })
+  values = each_second(2400, t => warming(t) + if t < 2000.0 { 0.0 } else { 0.3 })
   var predictor = Predictor.new(thermometer)
   predictions = feed(edit predictor, measured(values, 1, noise: 0.5))
 
@@ -231,7 +217,7 @@ test "however noisy the sensor, an answer that a shift has made wrong doesn't st
     shift = spread(edit rng, 0.25, 0.6) * any_sign(edit rng)
     noise = 0.2 * F64(noise_in_tolerances)
     var predictor = Predictor.new(Settings { ..thermometer, slowest: 2m })
-    _ = feed(edit predictor, measured(List.filled_by(4 * patience, warming), seed, noise))
+    _ = feed(edit predictor, measured(each_second(4 * patience, warming), seed, noise))
     expect predictor.prediction() is :ready(_) and predictor.started_at() == 0s
 
     shifted = measured(List.filled(2 * patience, 37.0 + shift), seed + 100, noise)

@@ -2,34 +2,25 @@
 // follow no one decay, and the best one can end far from either bath.
 import random
 import settling { Predictor, Settings }
-import ./series { follow, left, rounded, since, spread, thermometer, within }
-
-// It heads from `start` toward 37, and from `moved_at` on toward `to`.
-data Move { start: F64, time_constant: F64, moved_at: F64, to: F64 }
-
-fn Move.value_at(self, t: F64) -> F64 {
-  before = 37.0 + (@start - 37.0) * left(min(t, @moved_at), @time_constant)
-  @to + (before - @to) * left(max(t - @moved_at, 0.0), @time_constant)
-}
+import ./series { decay, follow, left, moved, rounded, since, spread, thermometer, warming, within }
 
 test "a probe that's moved early is only ready with a range that holds its new value" {
-  probe = Move { start: 32.0, time_constant: 60.0, moved_at: 9.0, to: 36.0 }
-  answers = follow(within(0.5), 100ms, 300s, t => probe.value_at(t))
+  answers =
+    follow(within(0.5), 100ms, 300s, t => moved(x => decay(32.0, 37.0, 60.0, x), 9.0, 36.0, t))
   expect not answers.any(answer => answer.is_ready() and answer.misses(36.0))
   expect since(answers, 300s) is [last] and last.is_ready()
 }
 
 test "so is one whose sensor is coarse" {
-  probe = Move { start: 20.0, time_constant: 120.0, moved_at: 53.0, to: 35.0 }
+  settings = Settings { tolerance: 1.0, resolution: 0.1 }
   answers =
-    follow(Settings { tolerance: 1.0, resolution: 0.1 }, 500ms, 400s, t => probe.value_at(t))
+    follow(settings, 500ms, 400s, t => moved(x => decay(20.0, 37.0, 120.0, x), 53.0, 35.0, t))
   expect not answers.any(answer => answer.is_ready() and answer.misses(35.0))
   expect since(answers, 400s) is [last] and last.is_ready()
 }
 
 test "a probe that isn't quite one decay still gets its answer" {
-  answers =
-    follow(within(0.5), 500ms, 600s, t => 37.0 - 17.0 * left(t, 30.0) - 0.05 * left(t, 100.0))
+  answers = follow(within(0.5), 500ms, 600s, t => warming(t) - 0.05 * left(t, 100.0))
   expect answers.all(answer => answer.started_at == 0s)
   expect since(answers, 40s).all(answer => {
     answer.prediction is :ready(estimate) and estimate.value.is_near(37.0, 0.1)
@@ -37,7 +28,7 @@ test "a probe that isn't quite one decay still gets its answer" {
 }
 
 test "a probe that's exactly one decay isn't kept waiting" {
-  answers = follow(thermometer, 1s, 120s, t => 37.0 - 17.0 * left(t, 30.0))
+  answers = follow(thermometer, 1s, 120s, warming)
   expect since(answers, 36s).all(answer => answer.is_ready() and not answer.misses(37.0))
 }
 
@@ -77,7 +68,6 @@ test "however a probe is moved, no ready answer is far off once its readings fol
     start = 37.0 - spread(edit rng, 4.0, 17.0)
     to_go = (37.0 - start) * left(moved_at, time_constant)
     to = 37.0 - to_go * (1.0 - share_left * spread(edit rng, 0.8, 1.25))
-    probe = Move { start, time_constant, moved_at, to }
 
     resolution = spread(edit rng, 0.003, 0.03)
     noise = if rng.chance(0.5) { 0.0 } else { resolution * rng.float() }
@@ -86,7 +76,8 @@ test "however a probe is moved, no ready answer is far off once its readings fol
     var run = List<(F64, F64)>(), until_wrong = List<(F64, F64)>()
     for index in 0..400 {
       t = (gap * index).float_seconds()
-      value = rounded(probe.value_at(t) + noise * rng.normal(), resolution)
+      exact = moved(x => decay(start, 37.0, time_constant, x), moved_at, to, t)
+      value = rounded(exact + noise * rng.normal(), resolution)
       prediction = predictor.add(gap * index, value)
       if predictor.started_at() == gap * index { run.clear() }
       run.push((t, value))

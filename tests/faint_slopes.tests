@@ -3,12 +3,14 @@
 // They lower `slowest`, since that's what lets a level series be believed within a few readings.
 import random
 import settling { Predictor, Settings }
-import ./series { any_sign, gentle_shapes, measured, predictions_for, rounded, spread, thermometer }
+import ./series {
+  any_sign, each_second, gentle_shapes, measured, predictions_for, rounded, spread, thermometer,
+}
 
 const hasty = Settings { ..thermometer, slowest: 2m }
 
 fn shown(count: Int, height: fn(F64) -> F64) -> List<F64> {
-  List.filled_by(count, second => (20.0 + height(F64(second))).round_to(2))
+  each_second(count, t => (20.0 + height(t)).round_to(2))
 }
 
 test "a line whose slope shows in its rounded readings has no limit, though the fits agree" {
@@ -47,7 +49,7 @@ test "however low `slowest` is, a line has no limit once it has moved by three s
 
 test "a faint line with noise has no limit once it has moved well past that noise" {
   slope = each(0.0005, -0.001)
-  values = List.filled_by(300, second => 20.0 + slope * F64(second))
+  values = each_second(300, t => 20.0 + slope * t)
   predictions = predictions_for(measured(values, each(0..4), noise: 0.02), hasty)
 
   shows_at = (4.0 * 0.02 / slope.abs()).to_int_clamped()

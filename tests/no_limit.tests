@@ -1,21 +1,21 @@
 import settling { Predictor, Settings }
 import ./series {
-  decay, feed, measured, predictions_for, rounded, steep_shapes, thermometer, unrounded,
+  decay, each_second, feed, measured, predictions_for, rounded, steep_shapes, thermometer,
+  unrounded,
 }
 
 test "an exact straight or accelerating series never shows a limit" {
   shape = each(steep_shapes)
   scale = each(1e-12, -0.1, 1e6)
   settings = Settings { ..unrounded, slowest: each(2s, 1h) }
-  values = List.filled_by(60, second => scale * shape.height(F64(second)))
+  values = each_second(60, t => scale * shape.height(t))
   expect predictions_for(values, settings).all(prediction => prediction is :no_visible_limit)
 }
 
 test "nor does one with noise and rounding" {
   shape = each(steep_shapes)
   scale = each(0.002, -0.1)
-  values =
-    measured(List.filled_by(200, second => 20.0 + scale * shape.height(F64(second))), each(0..2))
+  values = measured(each_second(200, t => 20.0 + scale * shape.height(t)), each(0..2))
   expect predictions_for(values).all(prediction => prediction is :no_visible_limit)
 }
 
@@ -29,7 +29,7 @@ test "a level series is ready once it has been level for long enough" {
 }
 
 test "a glitch in the first reading isn't a curve that has leveled off" {
-  values = List.filled_by(100, second => 20.0 + 0.002 * F64(second))
+  values = each_second(100, t => 20.0 + 0.002 * t)
   var readings = measured(values, each(0..3), noise: each(0.0, 0.02))
   readings[0] = each(0.0, 20.3, 85.0)
   expect predictions_for(readings).all(prediction => prediction is :no_visible_limit)
@@ -61,7 +61,7 @@ test "an exactly level series has a limit from its fourth reading" {
 }
 
 test "a curve that's over within a few readings still has a limit" {
-  values = measured(List.filled_by(20, second => decay(20.0, 37.0, 0.5, second)), each(0..3))
+  values = measured(each_second(20, t => decay(20.0, 37.0, 0.5, t)), each(0..3))
   expect predictions_for(values)[19] is :ready(estimate) and estimate.value.is_near(37.0, 0.05)
 }
 

@@ -1,10 +1,10 @@
 import random
 import settling { Predictor, Settings }
-import ./series { decay, feed, measured, predictions_for, thermometer, warming }
+import ./series { decay, each_second, feed, measured, predictions_for, thermometer, warming }
 
 test "the answer is ready long before the reading gets there" {
   (from, to) = each((20.0, 37.0), (90.0, -5.0), (1e9, 1e9 + 10.0))
-  values = measured(List.filled_by(70, second => decay(from, to, 30.0, second)), each(0..3))
+  values = measured(each_second(70, t => decay(from, to, 30.0, t)), each(0..3))
   predictions = predictions_for(values)
   expect predictions[0] is :no_visible_limit and predictions[25] is :tentative(_)
 
@@ -18,7 +18,7 @@ test "the answer is ready long before the reading gets there" {
 
 test "it's ready exactly when the last few ranges were all within the tolerance" {
   required_readings = each(1, 2, 5, 12)
-  values = measured(List.filled_by(120, warming), each(0..3), noise: 0.08)
+  values = measured(each_second(120, warming), each(0..3), noise: 0.08)
   predictions = predictions_for(values, Settings { ..thermometer, required_readings })
   agrees = predictions.map(p => p.estimate() is some(e) and e.high - e.low <= 0.2)
 
@@ -45,13 +45,13 @@ test "readings can come at uneven times, on any scale" {
 }
 
 test "a process that's slower than the slowest curve has no visible limit" {
-  values = List.filled_by(100, warming)
+  values = each_second(100, warming)
   predictions = predictions_for(values, Settings { ..thermometer, slowest: 20s })
   expect predictions.all(prediction => prediction is :no_visible_limit)
 }
 
 test "a bad reading is refused, and changes nothing" {
-  values = measured(List.filled_by(60, warming), 1)
+  values = measured(each_second(60, warming), 1)
   var predictor = Predictor.new(thermometer)
   _ = feed(edit predictor, values[..30])
 
@@ -64,12 +64,12 @@ test "a bad reading is refused, and changes nothing" {
 
 test "after a restart it behaves as a new predictor does" {
   var predictor = Predictor.new(thermometer)
-  _ = feed(edit predictor, measured(List.filled_by(80, warming), 1))
+  _ = feed(edit predictor, measured(each_second(80, warming), 1))
   expect predictor.prediction() is :ready(_)
 
   predictor.restart()
   expect predictor.prediction() is :no_visible_limit and predictor.started_at() is none
 
-  cooling = measured(List.filled_by(60, second => decay(35.0, 4.0, 20.0, second)), 2)
+  cooling = measured(each_second(60, t => decay(35.0, 4.0, 20.0, t)), 2)
   expect feed(edit predictor, cooling) == predictions_for(cooling)
 }

@@ -25,12 +25,27 @@ pub fn is_about(stage: Stage, seconds: F64, size: F64) -> Bool {
     and (stage.size / size).is_near(1.0, 0.02)
 }
 
-pub fn decay(from: F64, to: F64, time_constant: F64, second: Int) -> F64 {
-  to + (from - to) * (F64(-second) / time_constant).exp()
+// A probe is a function from the time in seconds to its true value.
+pub fn decay(from: F64, to: F64, time_constant: F64, t: F64) -> F64 {
+  to + (from - to) * left(t, time_constant)
 }
 
 // A probe that goes from a room into a warm bath.
-pub fn warming(second: Int) -> F64 { decay(20.0, 37.0, 30.0, second) }
+pub fn warming(t: F64) -> F64 { decay(20.0, 37.0, 30.0, t) }
+
+// A probe with two stages, which is itself only close from 92.1 s on.
+pub fn lagging(t: F64) -> F64 { 37.0 - 11.0 * left(t, 3.0) - 2.0 * left(t, 40.0) }
+
+// A probe that's heading toward 37 is moved. It then heads from where it was toward `to`, along a
+// curve of the same shape.
+pub fn moved(probe: fn(F64) -> F64, moved_at: F64, to: F64, t: F64) -> F64 {
+  if t <= moved_at { return probe(t) }
+  to + (probe(moved_at) - to) * (probe(t - moved_at) - 37.0) / (probe(0.0) - 37.0)
+}
+
+pub fn each_second(count: Size, probe: fn(F64) -> F64) -> List<F64> {
+  List.filled_by(count, second => probe(F64(second)))
+}
 
 // The ways in which a series can be straight or accelerate.
 pub type Shape =

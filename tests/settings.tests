@@ -4,7 +4,7 @@ import settling {
 }
 import sim
 import tasks
-import ./series { decay, predictions_for, staged, thermometer, unrounded }
+import ./series { decay, each_second, predictions_for, staged, thermometer, unrounded }
 
 test "the defaults are five readings and an hour, and no second stage" {
   settings = Settings { tolerance: 0.2, resolution: 0.0 }
@@ -14,8 +14,8 @@ test "the defaults are five readings and an hour, and no second stage" {
 
 test "a curve has a limit if it's just faster than `slowest`, and none if it's just slower" {
   (settings, slowest) = each((unrounded, 3600.0), (Settings { ..unrounded, slowest: 2m }, 120.0))
-  faster = List.filled_by(300, second => decay(20.0, 37.0, 0.99 * slowest, second))
-  slower = List.filled_by(300, second => decay(20.0, 37.0, 1.01 * slowest, second))
+  faster = each_second(300, t => decay(20.0, 37.0, 0.99 * slowest, t))
+  slower = each_second(300, t => decay(20.0, 37.0, 1.01 * slowest, t))
 
   expect predictions_for(faster, settings)[299] is :ready(estimate)
     and estimate.value.is_near(37.0, 0.1)
@@ -63,7 +63,7 @@ test "readings can span all of a Duration's range" {
   gap = 1us * (1 << 56)
   var predictor = Predictor.new(Settings { ..unrounded, slowest: gap * 16 })
   for step in 0..=32 {
-    _ = predictor.add(gap * (step - 16), decay(20.0, 37.0, 10.0, step))
+    _ = predictor.add(gap * (step - 16), decay(20.0, 37.0, 10.0, F64(step)))
   }
 
   expect predictor.started_at() == gap * -16

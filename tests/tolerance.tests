@@ -2,11 +2,11 @@
 import settling { Estimate, Prediction, Predictor, Settings }
 import sim
 import tasks
-import ./series { decay, feed, left, predictions_for, staged, thermometer, warming, within }
-
-fn readings_of(probe: fn(Int) -> F64) -> List<F64> {
-  List.filled_by(301, second => probe(second).round_to(2))
+import ./series {
+  each_second, feed, lagging, moved, predictions_for, staged, thermometer, warming, within,
 }
+
+fn readings_of(probe: fn(F64) -> F64) -> List<F64> { each_second(301, t => probe(t).round_to(2)) }
 
 // The predictor just before and just after a change, and at the end. `later` has the prediction for
 // each reading after the change, by its time.
@@ -75,11 +75,7 @@ test "a ready answer stays ready under a wider tolerance, and may be close alrea
 }
 
 test "with a second stage, a change leaves both stages as they were" {
-  values = List.filled_by(601, index => {
-    t = F64(index) / 2.0
-    (37.0 - 11.0 * left(t, 3.0) - 2.0 * left(t, 40.0)).round_to(2)
-  })
-
+  values = List.filled_by(601, index => lagging(F64(index) / 2.0).round_to(2))
   (to, time_left, ready_at) = each((0.5, 36.1, 43.5s), (0.2, 75.0, 59s))
   changed = change(values, staged(), to, at: 25s, gap: 500ms)
   expect changed.after.stages().size == 2 and changed.only_moves_time_left(75.0, time_left)
@@ -88,10 +84,7 @@ test "with a second stage, a change leaves both stages as they were" {
 }
 
 test "the new tolerance lasts through restarts of either kind" {
-  values = readings_of(second => {
-    if second <= 100 { warming(second) } else { decay(warming(100), 10.0, 30.0, second - 100) }
-  })
-
+  values = readings_of(t => moved(warming, 100.0, 10.0, t))
   widened = change(values, within(0.2), to: 1.0, at: 60s)
   expect widened.end.started_at() == 103s and widened.next_ready(from: 101s) == 121s
   expect predictions_for(values)[101..].find_where(p => p is :ready(_)) == 140 - 101
@@ -102,8 +95,8 @@ test "the new tolerance lasts through restarts of either kind" {
 }
 
 test "a spike that was left out stays out, and a later shift is judged by the new tolerance" {
-  values = readings_of(second => {
-    warming(second) + if second == 50 { 2.0 } else if second > 200 { 0.5 } else { 0.0 }
+  values = readings_of(t => {
+    warming(t) + if t == 50.0 { 2.0 } else if t > 200.0 { 0.5 } else { 0.0 }
   })
 
   widened = change(values, within(0.2), to: 10.0, at: 60s)

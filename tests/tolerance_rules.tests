@@ -2,7 +2,7 @@
 import random
 import settling { Predictor, Settings }
 import ./series {
-  decay, feed, measured, predictions_for, spread, staged, thermometer, warming, within,
+  decay, each_second, feed, measured, predictions_for, spread, staged, thermometer, warming, within,
 }
 
 fn predictor_after(values: [F64], settings: Settings = thermometer) -> Predictor {
@@ -12,7 +12,7 @@ fn predictor_after(values: [F64], settings: Settings = thermometer) -> Predictor
 }
 
 test "a narrower tolerance takes back a ready answer, until enough ranges in a row are within it" {
-  values = measured(List.filled_by(60, warming), 1)
+  values = measured(each_second(60, warming), 1)
   widths = predictions_for(values)[55..].filter_map(p => p.estimate()?.width())
   widest = widths.max() else panic("there's a limit")
   expect widths[4] < 0.99 * widest
@@ -39,14 +39,14 @@ test "a level series gains and loses its limit with the tolerance" {
 }
 
 test "no tolerance gives a sloping line a limit" {
-  values = measured(List.filled_by(60, second => 20.0 + 0.05 * F64(second)), 1)
+  values = measured(each_second(60, t => 20.0 + 0.05 * t), 1)
   var predictor = predictor_after(values, each(thermometer, staged()))
   predictor.set_tolerance(1e100)
   expect predictor.prediction() is :no_visible_limit
 }
 
 test "a change just after a spike doesn't bring the answer back, or let the spike count" {
-  var values = measured(List.filled_by(80, warming), 1)
+  var values = measured(each_second(80, warming), 1)
   values[70] += 2.0
   var predictor = predictor_after(values[..71])
   predictor.set_tolerance(10.0)
@@ -59,7 +59,7 @@ test "a change just after a spike doesn't bring the answer back, or let the spik
 }
 
 test "a narrower tolerance notices a shift that the wider one would have let pass" {
-  values = List.filled_by(210, second => warming(second) + if second > 200 { 0.5 } else { 0.0 })
+  values = each_second(210, t => warming(t) + if t > 200.0 { 0.5 } else { 0.0 })
   (tolerance, started_at) = each((10.0, 0s), (0.2, 203s))
   var predictor = predictor_after(values[..200], within(10.0))
   predictor.set_tolerance(tolerance)
@@ -69,7 +69,7 @@ test "a narrower tolerance notices a shift that the wider one would have let pas
 
 // The owner has accepted this restart, which neither tolerance would have had by itself.
 test "a spike that a wide tolerance let in can restart a narrower one, but no range misses" {
-  var values = List.filled_by(150, second => warming(second).round_to(2))
+  var values = each_second(150, t => warming(t).round_to(2))
   values[50] += 2.0
   var predictor = predictor_after(values[..61], within(10.0))
   predictor.set_tolerance(0.2)
@@ -81,7 +81,7 @@ test "a spike that a wide tolerance let in can restart a narrower one, but no ra
 }
 
 test "a change in the middle of a disturbance neither hides it nor undoes the restart" {
-  var predictor = predictor_after(List.filled_by(100, warming))
+  var predictor = predictor_after(each_second(100, warming))
   for second in 100..103 {
     expect predictor.started_at() == 0s
     _ = predictor.add(1s * second, 10.0)
@@ -93,7 +93,7 @@ test "a change in the middle of a disturbance neither hides it nor undoes the re
 }
 
 test "a change doesn't bring on a restart that the new tolerance would have had earlier" {
-  var values = List.filled_by(13, second => decay(20.0, 37.0, 8.0, second).round_to(1))
+  var values = each_second(13, t => decay(20.0, 37.0, 8.0, t).round_to(1))
   for second in [6, 7, 9] { values[second] += 5.0 }
   settings = Settings { tolerance: 0.2, resolution: 0.1, slowest: 100s }
   expect predictor_after(values, Settings { ..settings, tolerance: 0.5 }).started_at() == 9s
@@ -117,9 +117,9 @@ test "after any changes, it predicts as one that had the latest tolerance all al
 
   has_spikes = rng.chance(0.5)
   from = if rng.chance(0.3) { 37.0 } else { 20.0 }
-  values = List.filled_by(40, second => {
+  values = each_second(40, t => {
     spike = if has_spikes and rng.chance(0.04) { 5.0 } else { 0.0 }
-    decay(from, 37.0, 5.0, second).round_to(1) + spike
+    decay(from, 37.0, 5.0, t).round_to(1) + spike
   })
 
   tolerances = if has_spikes { [0.2, 0.17, 0.15] } else { [0.2, 0.5, 3.0] }
@@ -143,7 +143,7 @@ test "a change that's taken back before the next reading leaves no trace" (seed:
   set_time_limit(120s)
   var rng = random.new(seed), predictor = Predictor.new(thermometer)
   shift = spread(edit rng, 0.01, 5.0)
-  exact = List.filled_by(60, t => decay(20.0, 37.0, 8.0, t) + if t > 35 { shift } else { 0.0 })
+  exact = each_second(60, t => decay(20.0, 37.0, 8.0, t) + if t > 35.0 { shift } else { 0.0 })
   values = measured(exact, rng.below(1000))
 
   for second, expected in predictions_for(values) {

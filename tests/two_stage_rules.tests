@@ -2,18 +2,14 @@
 import random
 import settling { Bounds, Predictor, Settings, largest_value }
 import ./series {
-  Shape, any_scale, any_sign, decay, feed, gentle_shapes, left, measured, predictions_for, rounded,
-  spread, staged,
-}
-
-fn lagging(second: Int) -> F64 {
-  37.0 - 11.0 * left(F64(second), 3.0) - 2.0 * left(F64(second), 40.0)
+  Shape, any_scale, any_sign, decay, each_second, feed, gentle_shapes, lagging, left, measured,
+  moved, predictions_for, rounded, spread, staged,
 }
 
 // A first stage and then a drift would follow this shift well enough to hide it.
 test "a shift that's smaller than the noise still restarts" {
   set_time_limit(120s)
-  values = List.filled_by(2400, second => lagging(second) + if second < 2000 { 0.0 } else { 0.3 })
+  values = each_second(2400, t => lagging(t) + if t < 2000.0 { 0.0 } else { 0.3 })
   var predictor = Predictor.new(staged())
   predictions = feed(edit predictor, measured(values, 1, noise: 0.5))
 
@@ -28,11 +24,7 @@ test "wherever and whenever the probe is moved, it restarts, and no ready answer
   for seed in 0..12 {
     moved_at = rng.between(10, 120)
     to = 37.0 + spread(edit rng, 2.0, 30.0) * any_sign(edit rng)
-    values = List.filled_by(moved_at + 200, second => {
-      if second < moved_at { return lagging(second) }
-      to + (to - lagging(moved_at)) * (lagging(second - moved_at) - 37.0) / 13.0
-    })
-
+    values = each_second(moved_at + 200, t => moved(lagging, F64(moved_at), to, t))
     var predictor = Predictor.new(staged())
     predictions = feed(edit predictor, measured(values, seed))
     expect predictor.started_at() is some(start) and 1s * moved_at < start
@@ -52,8 +44,7 @@ test "noise and a second stage within the bounds don't cause a restart" {
     second = spread(edit rng, 20.0, 80.0)
     first = second / spread(edit rng, 2.0, 400.0)
     size = spread(edit rng, 2.0, 20.0) * any_sign(edit rng)
-    values =
-      List.filled_by(150, t => 37.0 - 10.0 * left(F64(t), first) - size * left(F64(t), second))
+    values = each_second(150, t => 37.0 - 10.0 * left(t, first) - size * left(t, second))
     var predictor = Predictor.new(staged())
     _ = feed(edit predictor, measured(values, seed, noise: 0.02 * rng.float()))
     expect predictor.started_at() == 0s
@@ -64,14 +55,14 @@ test "a straight or accelerating series with noise has no limit, even after an e
   set_time_limit(120s)
   shape = each(gentle_shapes + [Shape.bend])
   slope = each(0.002, -0.1)
-  var values = measured(List.filled_by(120, t => 20.0 + slope * shape.height(F64(t))), 1)
+  var values = measured(each_second(120, t => 20.0 + slope * shape.height(t)), 1)
   values[each(0, 1, 4)] += each(0.0, 3.0)
   expect predictions_for(values, staged()).all(prediction => prediction is :no_visible_limit)
 }
 
 test "a process that's slower than the slowest curve has no visible limit" {
   time_constant = each(110.0, 300.0)
-  values = List.filled_by(300, second => rounded(decay(20.0, 37.0, time_constant, second), 0.01))
+  values = each_second(300, t => rounded(decay(20.0, 37.0, time_constant, t), 0.01))
   predictions = predictions_for(values, Settings { ..staged(), slowest: 100s })
   expect predictions.all(prediction => prediction is :no_visible_limit)
 }
@@ -86,8 +77,8 @@ test "a level series is believed in the end, and so is one that's level after a 
 // The bound on rounding grows until it would excuse a drift, and then a curve of one stage.
 test "a probe that has settled stays ready, and keeps both stages" {
   set_time_limit(120s)
-  values = List.filled_by(1500, second => {
-    rounded(37.0 - 11.0 * left(F64(second), 2.0) - 0.9 * left(F64(second), 20.0), 0.1)
+  values = each_second(1500, t => {
+    rounded(37.0 - 11.0 * left(t, 2.0) - 0.9 * left(t, 20.0), 0.1)
   })
 
   var predictor = Predictor.new(Settings { ..staged(15s, 25s), resolution: 0.1 })
@@ -116,7 +107,7 @@ test "at any scale of time, value and bounds, an estimate is finite and in order
   var at = -1us * (1 << 60)
   for step in 0..20 {
     at += 1us * if rng.chance(0.1) { 1 << rng.between(0, 55) } else { gap }
-    on_curve = decay(size, 0.0, 5.0, step) + noise * rng.normal()
+    on_curve = decay(size, 0.0, 5.0, F64(step)) + noise * rng.normal()
     prediction = predictor.add(at, if rng.chance(0.03) { -largest_value } else { on_curve })
     expect predictor.stages().all(stage => stage.size.is_finite() and stage.time_constant >= 0s)
     expect prediction.estimate() is not some(estimate)

@@ -1,7 +1,7 @@
 // Probes that settle in two stages, read twice a second for five minutes and rounded to 0.01.
 import random
 import settling { Prediction, Predictor, Settings, Stage }
-import ./series { is_about, left, staged, thermometer }
+import ./series { is_about, lagging, left, staged, thermometer }
 
 // What the predictor says after one reading.
 data Answer { prediction: Prediction, stages: List<Stage>, started_at: Duration? }
@@ -49,9 +49,6 @@ test "with the setting, a probe that creeps is only ready once it's right" {
   expect never_restarts_or_misses(answers) and stays_ready_from(answers, 120s)
 }
 
-// This is itself only close from 92.1 s on.
-fn lagging(t: F64) -> F64 { 37.0 - 11.0 * left(t, 3.0) - 2.0 * left(t, 40.0) }
-
 test "the answer comes before the probe is close, and sooner with narrower bounds" {
   (settings, ready_at) = each((staged(), 80s), (staged(38s, 42s), 32s), (staged(40s, 40s), 35s))
   answers = watch(settings, lagging)
@@ -84,18 +81,19 @@ test "a probe that overshoots isn't close until it has come back" {
     and is_about(second, 40.0, -2.0)
 }
 
-fn moved(t: F64) -> F64 {
+// Unlike `moved`, this gives its stages other shares of the way in the second bath.
+fn in_two_baths(t: F64) -> F64 {
   u = t - 120.0
   if u <= 0.0 { lagging(t) } else { 30.0 + 6.0 * left(u, 3.0) + 0.9 * left(u, 40.0) }
 }
 
 test "a probe that's moved restarts, and then goes as a new predictor with that setting does" {
-  answers = watch(staged(), moved)
+  answers = watch(staged(), in_two_baths)
   expect as_of(answers, 120s).prediction is :ready(_)
   expect as_of(answers, 120.5s) is Answer { prediction: :no_visible_limit, stages: [], .. }
 
   start = as_of(answers, 123s).started_at else panic("it has readings")
-  expect start > 120s and answers[start / 500ms..] == watch(staged(), moved, from: start)
+  expect start > 120s and answers[start / 500ms..] == watch(staged(), in_two_baths, from: start)
   expect as_of(answers, 300s).prediction is :ready(estimate)
     and estimate.low <= 30.0 <= estimate.high
   expect as_of(answers, 300s).stages.size == 2
