@@ -1,8 +1,9 @@
 import random
 import settling { Predictor, Settings, largest_value }
+import ./answers { Answer, answers_to, feed }
 import ./series {
-  any_scale, any_sign, decay, each_second, feed, measured, predictions_for, rounded, spread,
-  unrounded, warming, whole_degrees,
+  any_scale, any_sign, decay, each_second, measured, rounded, spread, unrounded, warming,
+  whole_degrees,
 }
 
 // The seeds are fixed, since any noise is bound to mislead the fits once in a while.
@@ -14,16 +15,12 @@ test "on random curves, a ready answer is right and a range rarely misses" {
     start = final_value + (3.0 + 40.0 * rng.float()) * any_sign(edit rng)
     time_constant = 2.0 + 23.0 * rng.float()
     values = each_second(120, t => decay(start, final_value, time_constant, t))
-    predictions = predictions_for(measured(values, seed, noise: 0.06 * rng.float()))
+    answers = answers_to(measured(values, seed, noise: 0.06 * rng.float()))
 
-    expect predictions.any(prediction => prediction is :ready(_))
-    expect predictions.all(
-      p => p is not :ready(estimate) or estimate.value.is_near(final_value, 0.2)
-    )
-    for estimate in predictions.filter_map(prediction => prediction.estimate()) {
-      ranges += 1
-      if not estimate.low <= final_value <= estimate.high { misses += 1 }
-    }
+    expect answers.any(answer => answer.is_ready())
+    expect answers.all(answer => not answer.is_ready_beyond(final_value, 0.2))
+    ranges += answers.count(answer => not answer.has_no_limit())
+    misses += answers.count(answer => answer.misses(final_value))
   }
 
   expect ranges > 6000 and misses * 1000 <= ranges
@@ -40,10 +37,7 @@ test "without noise, every range holds the true value, however coarse the sensor
   var predictor = Predictor.new(Settings { tolerance: 0.2, resolution, slowest }), at = 0s
   for _ in 0..40 {
     value = final_value - rise * (-at.float_seconds() / time_constant).exp()
-    prediction = predictor.add(at, rounded(value, resolution))
-    expect prediction.estimate() is not some(estimate)
-      or estimate.low <= final_value <= estimate.high
-
+    expect not Answer.after(edit predictor, at, rounded(value, resolution)).misses(final_value)
     at += if rng.chance(0.05) { 1m } else { 1ms * rng.between(1, 2000) }
   }
 }
@@ -51,28 +45,26 @@ test "without noise, every range holds the true value, however coarse the sensor
 test "the range holds the true value even if every reading is off by almost half a step" {
   final_value = each(36.501, 37.499)
   values = each_second(400, t => rounded(decay(37.0, final_value, 2.0, t), 1.0))
-  predictions = predictions_for(values, Settings { ..whole_degrees, slowest: 5s })
+  answers = answers_to(values, Settings { ..whole_degrees, slowest: 5s })
 
-  expect values.all(value => value == 37.0) and predictions[399] is :ready(_)
-  expect predictions
-    .filter_map(prediction => prediction.estimate())
-    .all(estimate => estimate.low <= final_value <= estimate.high)
+  expect values.all(value => value == 37.0) and answers[399].is_ready()
+  expect not answers.any(answer => answer.misses(final_value))
 }
 
 // Every residual is then smooth, which would otherwise make them count for almost nothing.
 test "a flaw in the curve's shape that's far below the tolerance doesn't hold back the answer" {
   values = each_second(100, t => { warming(t) + 0.002 * (t / 10.0).sin() })
 
-  predictions = predictions_for(values, unrounded)
-  expect predictions[70..].all(p => p is :ready(estimate) and estimate.value.is_near(37.0, 0.05))
+  answers = answers_to(values, unrounded)
+  expect answers[70..].all(answer => answer.is_ready_near(37.0, 0.05))
 }
 
 test "the unit of the readings makes no difference" {
   unit = each(1e-95, 1e-9, 1e95)
   values = measured(each_second(80, warming), 1)
   settings = Settings { tolerance: 0.2 * unit, resolution: 0.01 * unit }
-  :ready(plain) = predictions_for(values)[79] else panic("it isn't ready")
-  expect predictions_for(values.map(value => value * unit), settings)[79] is :ready(scaled)
+  :ready(plain) = answers_to(values)[79].prediction else panic("it isn't ready")
+  expect answers_to(values.map(value => value * unit), settings)[79].prediction is :ready(scaled)
     and (scaled.value / unit).is_near(plain.value, 1e-4)
     and (scaled.width() / unit).is_near(plain.width(), 1e-4)
 }
@@ -93,18 +85,16 @@ test "at any scale of time, value and settings, an estimate is finite and in ord
   for step in 0..24 {
     at += 1us * if rng.chance(0.1) { 1 << rng.between(0, 55) } else { gap }
     on_curve = decay(size, 0.0, 5.0, F64(step)) + noise * rng.normal()
-    prediction = predictor.add(at, if rng.chance(0.03) { -largest_value } else { on_curve })
-    expect prediction.estimate() is not some(estimate)
-      or (estimate.width().is_finite()
-        and estimate.low <= estimate.value <= estimate.high
-        and estimate.time_left >= 0s)
+    answer =
+      Answer.after(edit predictor, at, if rng.chance(0.03) { -largest_value } else { on_curve })
+    expect answer.is_finite_and_in_order()
   }
 }
 
 test "a probe that has settled stays ready, however many more readings say so" {
   values = each_second(1300, t => rounded(decay(20.0, 30.0, 5.0, t), 1.0))
-  predictions = predictions_for(values, whole_degrees)
-  expect predictions[30..].all(p => p is :ready(estimate) and estimate.value.is_near(30.0, 0.5))
+  answers = answers_to(values, whole_degrees)
+  expect answers[30..].all(answer => answer.is_ready_near(30.0, 0.5))
 }
 
 // The seeds are fixed, since any noise is bound to mislead the fits once in a while.
@@ -123,10 +113,8 @@ test "long after any curve has settled, every reading is ready, and its range ho
       rounded(value + noise_in_steps * resolution * rng.normal(), resolution)
     })
 
-    predictions = predictions_for(values, Settings { tolerance: 0.2, resolution, slowest })
-    expect predictions[150..].all(
-      p => p is :ready(estimate) and estimate.low <= final_value <= estimate.high
-    )
+    answers = answers_to(values, Settings { tolerance: 0.2, resolution, slowest })
+    expect answers[150..].all(answer => answer.is_ready() and not answer.misses(final_value))
   }
 }
 

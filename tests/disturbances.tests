@@ -1,8 +1,9 @@
 import random
 import settling { Predictor, Settings }
+import ./answers { answers_to, feed, since }
 import ./series {
-  any_sign, decay, each_second, feed, measured, moved, predictions_for, rounded, spread,
-  thermometer, unrounded, warming, whole_degrees,
+  any_sign, decay, each_second, measured, moved, rounded, spread, thermometer, unrounded, warming,
+  whole_degrees,
 }
 
 // The probe is moved to another bath at second 100.
@@ -14,12 +15,12 @@ test "moving the probe withdraws the answer, and leads to the new one" {
   final_value = each(5.0, 36.0, 38.0, 60.0)
   values = moved_to(final_value, each(0..2))
   var predictor = Predictor.new(thermometer)
-  predictions = feed(edit predictor, values)
+  answers = feed(edit predictor, values)
 
   expect predictor.started_at() is some(start) and 100s < start <= 112s
-  expect predictions[100] is :ready(before) and before.value.is_near(37.0, 0.1)
-  expect predictions[112] is not :ready(_)
-  expect predictions[259] is :ready(after) and after.value.is_near(final_value, 0.1)
+  expect answers[100].is_ready_near(37.0, 0.1)
+  expect not answers[112].is_ready()
+  expect answers[259].is_ready_near(final_value, 0.1)
 }
 
 // The seeds are fixed, since any noise is bound to mislead the fits once in a while.
@@ -34,22 +35,20 @@ test "wherever and whenever the probe is moved, no ready answer is wrong for lon
       moved(x => decay(20.0, 37.0, time_constant, x), F64(moved_at), to, t)
     })
 
-    predictions = predictions_for(measured(values, seed), Settings { ..thermometer, slowest: 2m })
-    expect predictions[moved_at + 10..].all(
-      p => p is not :ready(estimate) or estimate.value.is_near(to, 0.2)
-    )
+    answers = answers_to(measured(values, seed), Settings { ..thermometer, slowest: 2m })
+    expect answers[moved_at + 10..].all(answer => not answer.is_ready_beyond(to, 0.2))
 
-    expect predictions[moved_at + 119] is :ready(_)
+    expect answers[moved_at + 119].is_ready()
   }
 }
 
 test "after a disturbance it behaves as a new predictor does" {
   values = moved_to(50.0, 1)
   var predictor = Predictor.new(thermometer)
-  predictions = feed(edit predictor, values)
+  answers = feed(edit predictor, values)
 
   start = predictor.started_at()?.seconds() else panic("it has readings")
-  expect start > 100 and predictions[start..] == predictions_for(values[start..])
+  expect start > 100 and since(answers, 1s * start) == answers_to(values[start..], from: 1s * start)
 }
 
 test "a jump withdraws the answer at once, and restarts on its third reading" {
@@ -66,12 +65,12 @@ test "a jump withdraws the answer at once, and restarts on its third reading" {
 test "a lone spike is left out of the fits, and the agreement has to be earned again" {
   var values = measured(each_second(100, warming), 1), predictor = Predictor.new(thermometer)
   values[80] = each(85.0, -127.0, 9.9e37)
-  predictions = feed(edit predictor, values)
+  answers = feed(edit predictor, values)
 
   expect predictor.started_at() == 0s
-  expect predictions[79] is :ready(_) and predictions[80] is :no_visible_limit
-  expect predictions[81..85].all(prediction => prediction is :tentative(_))
-  expect predictions[85] is :ready(estimate) and estimate.value.is_near(37.0, 0.1)
+  expect answers[79].is_ready() and answers[80].has_no_limit()
+  expect answers[81..85].all(answer => answer.is_tentative())
+  expect answers[85].is_ready_near(37.0, 0.1)
 }
 
 test "spikes on alternate sides aren't a disturbance" {
@@ -80,11 +79,11 @@ test "spikes on alternate sides aren't a disturbance" {
     values[second] = if second % 2 == 0 { 85.0 } else { -127.0 }
   }
 
-  predictions = feed(edit predictor, values)
+  answers = feed(edit predictor, values)
 
   expect predictor.started_at() == 0s
-  expect predictions[80..84].all(prediction => prediction is :no_visible_limit)
-  expect predictions[88] is :ready(estimate) and estimate.value.is_near(37.0, 0.1)
+  expect answers[80..84].all(answer => answer.has_no_limit())
+  expect answers[88].is_ready_near(37.0, 0.1)
 }
 
 test "a sensor that gets much noisier is trusted again, and doesn't stall the answer" {
@@ -93,23 +92,23 @@ test "a sensor that gets much noisier is trusted again, and doesn't stall the an
     warming(t) + if t < 100.0 { 0.0 } else if t % 2.0 == 0.0 { 0.15 } else { -0.15 }
   })
 
-  expect feed(edit predictor, values)[299] is :ready(estimate) and estimate.value.is_near(37.0, 0.1)
+  expect feed(edit predictor, values)[299].is_ready_near(37.0, 0.1)
   expect predictor.started_at() == 0s
 }
 
 test "the readings may begin before the probe is dipped" {
   wait = each(1, 2, 5, 9, 40)
   values = measured(each_second(wait + 100, t => warming(max(t - F64(wait), 0.0))), 1)
-  predictions = predictions_for(values)
+  answers = answers_to(values)
 
-  expect predictions[wait + 99] is :ready(_)
-  expect predictions.all(p => p is not :ready(estimate) or estimate.value.is_near(37.0, 0.2))
+  expect answers[wait + 99].is_ready()
+  expect answers.all(answer => not answer.is_ready_beyond(37.0, 0.2))
 }
 
 test "a spike that comes before the noise is known doesn't stall the answer" {
   var values = measured(each_second(100, warming), 1)
   values[each(0..4)] = 85.0
-  expect predictions_for(values)[99] is :ready(estimate) and estimate.value.is_near(37.0, 0.1)
+  expect answers_to(values)[99].is_ready_near(37.0, 0.1)
 }
 
 test "noise alone doesn't restart a curve or a straight line" {
@@ -135,10 +134,10 @@ fn in_whole_degrees(t: F64) -> F64 { rounded(decay(20.0, 75.0, 30.0, t), 1.0) }
 
 test "a coarse sensor's steps don't restart a curve, or interrupt its answer" {
   var predictor = Predictor.new(whole_degrees)
-  predictions = feed(edit predictor, each_second(400, in_whole_degrees))
+  answers = feed(edit predictor, each_second(400, in_whole_degrees))
 
   expect predictor.started_at() == 0s
-  expect predictions[126..].all(p => p is :ready(estimate) and estimate.value.is_near(75.0, 0.5))
+  expect answers[126..].all(answer => answer.is_ready_near(75.0, 0.5))
 }
 
 // Shifts the readings from second `from` on, and returns the second at which the last run started.
@@ -175,7 +174,7 @@ test "the noise is taken to be at least a tenth of the tolerance" {
 test "a curve that ends just past a step of the sensor isn't taken for a jump" {
   var predictor = Predictor.new(Settings { tolerance: 0.2, resolution: 0.1 })
   values = each_second(100, t => rounded(decay(36.052, 37.052, 2.5, t), 0.1))
-  expect feed(edit predictor, values)[99] is :ready(_) and predictor.started_at() == 0s
+  expect feed(edit predictor, values)[99].is_ready() and predictor.started_at() == 0s
 }
 
 test "an undisturbed curve never restarts, wherever it ends between two steps" (seed: u64) {
@@ -199,9 +198,9 @@ test "an undisturbed curve never restarts, wherever it ends between two steps" (
 test "a shift of more than the tolerance is noticed, even if it's smaller than the noise" {
   values = each_second(2400, t => warming(t) + if t < 2000.0 { 0.0 } else { 0.3 })
   var predictor = Predictor.new(thermometer)
-  predictions = feed(edit predictor, measured(values, 1, noise: 0.5))
+  answers = feed(edit predictor, measured(values, 1, noise: 0.5))
 
-  expect predictions[1999] is :ready(before) and before.value.is_near(37.0, 0.1)
+  expect answers[1999].is_ready_near(37.0, 0.1)
   expect predictor.started_at() is some(start) and 2000s < start
 }
 
@@ -222,6 +221,6 @@ test "however noisy the sensor, an answer that a shift has made wrong doesn't st
 
     shifted = measured(List.filled(2 * patience, 37.0 + shift), seed + 100, noise)
     expect feed(edit predictor, shifted, 4s * patience)[patience..]
-      .all(p => p is not :ready(estimate) or estimate.value.is_near(37.0 + shift, 0.2))
+      .all(answer => not answer.is_ready_beyond(37.0 + shift, 0.2))
   }
 }

@@ -1,7 +1,8 @@
 // With a second stage allowed, a probe that has settled has to be told from one that drifts.
 import random
 import settling { Settings }
-import ./series { any_sign, follow, left, since, spread, staged }
+import ./answers { follow, since, stays_ready_from }
+import ./series { any_sign, left, spread, staged }
 
 const staged_in_tenths = Settings { ..staged(), resolution: 0.1 }
 
@@ -18,7 +19,7 @@ test "so does one with noise" {
     37.0 - 2.0 * left(t, 10.0) - 0.3 * left(t, 40.0)
   })
 
-  expect since(answers, 1000s).all(answer => answer.is_ready())
+  expect stays_ready_from(answers, 1000s)
 }
 
 test "a drift that would cover the tolerance within `slowest` is never ready" {
@@ -56,5 +57,5 @@ test "however slow a drift is, it has no limit once the readings plainly show it
   slope = each(0.00002, -0.0001)
   settings = Settings { ..staged(), tolerance: each(0.2, 10.0), resolution: 0.001 }
   answers = follow(settings, 2s, 800s, t => 37.0 - 11.0 * left(t, 3.0) + slope * t)
-  expect since(answers, 700s).all(answer => answer.prediction is :no_visible_limit)
+  expect since(answers, 700s).all(answer => answer.has_no_limit())
 }

@@ -2,13 +2,14 @@
 // follow no one decay, and the best one can end far from either bath.
 import random
 import settling { Predictor, Settings }
-import ./series { decay, follow, left, moved, rounded, since, spread, thermometer, warming, within }
+import ./answers { as_of, follow, since }
+import ./series { decay, left, moved, rounded, spread, thermometer, warming, within }
 
 test "a probe that's moved early is only ready with a range that holds its new value" {
   answers =
     follow(within(0.5), 100ms, 300s, t => moved(x => decay(32.0, 37.0, 60.0, x), 9.0, 36.0, t))
   expect not answers.any(answer => answer.is_ready() and answer.misses(36.0))
-  expect since(answers, 300s) is [last] and last.is_ready()
+  expect as_of(answers, 300s).is_ready()
 }
 
 test "so is one whose sensor is coarse" {
@@ -16,15 +17,13 @@ test "so is one whose sensor is coarse" {
   answers =
     follow(settings, 500ms, 400s, t => moved(x => decay(20.0, 37.0, 120.0, x), 53.0, 35.0, t))
   expect not answers.any(answer => answer.is_ready() and answer.misses(35.0))
-  expect since(answers, 400s) is [last] and last.is_ready()
+  expect as_of(answers, 400s).is_ready()
 }
 
 test "a probe that isn't quite one decay still gets its answer" {
   answers = follow(within(0.5), 500ms, 600s, t => warming(t) - 0.05 * left(t, 100.0))
   expect answers.all(answer => answer.started_at == 0s)
-  expect since(answers, 40s).all(answer => {
-    answer.prediction is :ready(estimate) and estimate.value.is_near(37.0, 0.1)
-  })
+  expect since(answers, 40s).all(answer => { answer.is_ready_near(37.0, 0.1) })
 }
 
 test "a probe that's exactly one decay isn't kept waiting" {

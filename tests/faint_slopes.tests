@@ -3,9 +3,8 @@
 // They lower `slowest`, since that's what lets a level series be believed within a few readings.
 import random
 import settling { Predictor, Settings }
-import ./series {
-  any_sign, each_second, gentle_shapes, measured, predictions_for, rounded, spread, thermometer,
-}
+import ./answers { answers_to }
+import ./series { any_sign, each_second, gentle_shapes, measured, rounded, spread, thermometer }
 
 const hasty = Settings { ..thermometer, slowest: 2m }
 
@@ -15,45 +14,45 @@ fn shown(count: Int, height: fn(F64) -> F64) -> List<F64> {
 
 test "a line whose slope shows in its rounded readings has no limit, though the fits agree" {
   slope = each(0.0005, 0.001, -0.001)
-  predictions = predictions_for(shown(300, t => slope * t), hasty)
-  expect predictions.all(prediction => prediction is :no_visible_limit)
+  answers = answers_to(shown(300, t => slope * t), hasty)
+  expect answers.all(answer => answer.has_no_limit())
 }
 
 test "a fainter line passes for level, until it has moved by two steps of the sensor" {
   values = shown(600, t => 0.0001 * t)
-  predictions = predictions_for(values, hasty)
-  expect values[..50] == List.filled(50, 20.0) and predictions[24] is :ready(_)
+  answers = answers_to(values, hasty)
+  expect values[..50] == List.filled(50, 20.0) and answers[24].is_ready()
 
   expect values[150] == 20.02
-  expect predictions[150..].all(prediction => prediction is :no_visible_limit)
+  expect answers[150..].all(answer => answer.has_no_limit())
 }
 
 test "so does a series that accelerates from a faint start" {
   values = shown(600, t => 0.01 * (t / 100.0).exp())
-  predictions = predictions_for(values, hasty)
-  expect values[..41] == List.filled(41, 20.01) and predictions[24] is :ready(_)
+  answers = answers_to(values, hasty)
+  expect values[..41] == List.filled(41, 20.01) and answers[24].is_ready()
 
   expect values[92] == 20.03
-  expect predictions[92..].all(prediction => prediction is :no_visible_limit)
+  expect answers[92..].all(answer => answer.has_no_limit())
 }
 
 // With the shorter settings no curve can follow the line, so only the straight fit sees its slope.
 test "however low `slowest` is, a line has no limit once it has moved by three steps" {
   slowest = each(1us, 1s, 5s, 30s)
   slope = each(0.0002, -0.001)
-  predictions = predictions_for(shown(300, t => slope * t), Settings { ..hasty, slowest })
+  answers = answers_to(shown(300, t => slope * t), Settings { ..hasty, slowest })
 
   shows_at = (0.03 / slope.abs()).to_int_clamped()
-  expect predictions[shows_at..].all(prediction => prediction is :no_visible_limit)
+  expect answers[shows_at..].all(answer => answer.has_no_limit())
 }
 
 test "a faint line with noise has no limit once it has moved well past that noise" {
   slope = each(0.0005, -0.001)
   values = each_second(300, t => 20.0 + slope * t)
-  predictions = predictions_for(measured(values, each(0..4), noise: 0.02), hasty)
+  answers = answers_to(measured(values, each(0..4), noise: 0.02), hasty)
 
   shows_at = (4.0 * 0.02 / slope.abs()).to_int_clamped()
-  expect predictions[shows_at..].all(prediction => prediction is :no_visible_limit)
+  expect answers[shows_at..].all(answer => answer.has_no_limit())
 }
 
 // The seeds are fixed, since any noise is bound to mislead the fits once in a while.
@@ -129,6 +128,6 @@ test "however its readings are bunched, a series has no limit once they've moved
 
 test "a level series that shifts by two steps, and stays there, is believed again" {
   values = List.filled(30, 20.0) + List.filled(600, each(20.02, 19.98))
-  predictions = predictions_for(values, Settings { ..hasty, slowest: each(5s, 2m) })
-  expect predictions[629] is :ready(estimate) and estimate.value.is_near(values[629], 0.01)
+  answers = answers_to(values, Settings { ..hasty, slowest: each(5s, 2m) })
+  expect answers[629].is_ready_near(values[629], 0.01)
 }

@@ -2,7 +2,8 @@
 // than a straight line does.
 import random
 import settling { Settings }
-import ./series { any_sign, follow, left, since, spread, staged, within }
+import ./answers { follow, stays_ready_from }
+import ./series { any_sign, left, spread, staged, within }
 
 // Its first three readings are too low, if it's read ten times a second.
 fn slow_after_a_jump(t: F64) -> F64 {
@@ -12,7 +13,7 @@ fn slow_after_a_jump(t: F64) -> F64 {
 test "a slow curve that begins with a jump is only ready near its final value" {
   answers = follow(within(0.5), 100ms, 600s, slow_after_a_jump)
   expect not answers.any(answer => answer.is_ready() and answer.misses(37.0))
-  expect since(answers, 450s).all(answer => answer.is_ready())
+  expect stays_ready_from(answers, 450s)
 }
 
 test "with noise, it isn't ready early either" {
@@ -28,7 +29,7 @@ test "a line that begins with a jump never shows a limit" {
     20.0 + 0.003 * t - if t < 3.0 { 1.0 } else { 0.0 }
   })
 
-  expect answers.all(answer => answer.prediction is :no_visible_limit)
+  expect answers.all(answer => answer.has_no_limit())
 }
 
 // The seeds are fixed, since any noise is bound to mislead the fits once in a while.
@@ -49,9 +50,7 @@ test "no jump that stands out, early or late, gives a line a limit or a curve a 
       20.0 + 17.0 * progress + if 10.0 * t < jump_at - 0.5 { jump } else { 0.0 }
     })
 
-    if is_straight {
-      expect answers.all(answer => answer.prediction is :no_visible_limit)
-    }
+    if is_straight { expect answers.all(answer => answer.has_no_limit()) }
 
     expect not answers.any(answer => answer.is_ready() and answer.misses(37.0))
   }

@@ -1,29 +1,27 @@
 import settling { Predictor, Settings }
-import ./series {
-  decay, each_second, feed, measured, predictions_for, rounded, steep_shapes, thermometer,
-  unrounded,
-}
+import ./answers { answers_to, feed }
+import ./series { decay, each_second, measured, rounded, steep_shapes, thermometer, unrounded }
 
 test "an exact straight or accelerating series never shows a limit" {
   shape = each(steep_shapes)
   scale = each(1e-12, -0.1, 1e6)
   settings = Settings { ..unrounded, slowest: each(2s, 1h) }
   values = each_second(60, t => scale * shape.height(t))
-  expect predictions_for(values, settings).all(prediction => prediction is :no_visible_limit)
+  expect answers_to(values, settings).all(answer => answer.has_no_limit())
 }
 
 test "nor does one with noise and rounding" {
   shape = each(steep_shapes)
   scale = each(0.002, -0.1)
   values = measured(each_second(200, t => 20.0 + scale * shape.height(t)), each(0..2))
-  expect predictions_for(values).all(prediction => prediction is :no_visible_limit)
+  expect answers_to(values).all(answer => answer.has_no_limit())
 }
 
 test "a level series is ready once it has been level for long enough" {
   values = measured(List.filled(120, 21.5), 1, noise: each(0.0, 0.02))
-  predictions = predictions_for(values, Settings { ..thermometer, slowest: 2m })
-  expect predictions[8] is :no_visible_limit
-  expect predictions[119] is :ready(estimate)
+  answers = answers_to(values, Settings { ..thermometer, slowest: 2m })
+  expect answers[8].has_no_limit()
+  expect answers[119].prediction is :ready(estimate)
     and estimate.value.is_near(21.5, 0.02)
     and estimate.time_left == 0s
 }
@@ -32,37 +30,37 @@ test "a glitch in the first reading isn't a curve that has leveled off" {
   values = each_second(100, t => 20.0 + 0.002 * t)
   var readings = measured(values, each(0..3), noise: each(0.0, 0.02))
   readings[0] = each(0.0, 20.3, 85.0)
-  expect predictions_for(readings).all(prediction => prediction is :no_visible_limit)
+  expect answers_to(readings).all(answer => answer.has_no_limit())
 }
 
 test "a series that's level after its first reading is judged as a level one" {
   values = measured([20.0] + List.filled(140, 37.0), 1)
-  predictions = predictions_for(values, Settings { ..thermometer, slowest: 2m })
-  expect predictions[..20].all(prediction => prediction is :no_visible_limit)
-  expect predictions[140] is :ready(estimate) and estimate.value.is_near(37.0, 0.02)
+  answers = answers_to(values, Settings { ..thermometer, slowest: 2m })
+  expect answers[..20].all(answer => answer.has_no_limit())
+  expect answers[140].is_ready_near(37.0, 0.02)
 }
 
 test "a run that's only a jump restarts on its 16th reading, even if the second is a step short" {
   var predictor = Predictor.new(thermometer)
-  predictions = feed(edit predictor, [20.0, each(37.0, 36.99)] + List.filled(30, 37.0))
-  expect predictions.all(prediction => prediction is :no_visible_limit)
+  answers = feed(edit predictor, [20.0, each(37.0, 36.99)] + List.filled(30, 37.0))
+  expect answers.all(answer => answer.has_no_limit())
   expect predictor.started_at() == 15s
 }
 
 test "a second reading that's a few steps short shows a curve, and goes on showing it" {
-  predictions = predictions_for([20.0, 36.97] + List.filled(100, 37.0))
-  expect predictions[20..].all(p => p is :ready(estimate) and estimate.value.is_near(37.0, 0.01))
+  answers = answers_to([20.0, 36.97] + List.filled(100, 37.0))
+  expect answers[20..].all(answer => answer.is_ready_near(37.0, 0.01))
 }
 
 test "an exactly level series has a limit from its fourth reading" {
-  predictions = predictions_for(List.filled(4, 21.5), unrounded)
-  expect predictions[..3].all(prediction => prediction is :no_visible_limit)
-  expect predictions[3] is :tentative(estimate) and estimate.value == 21.5
+  answers = answers_to(List.filled(4, 21.5), unrounded)
+  expect answers[..3].all(answer => answer.has_no_limit())
+  expect answers[3].prediction is :tentative(estimate) and estimate.value == 21.5
 }
 
 test "a curve that's over within a few readings still has a limit" {
   values = measured(each_second(20, t => decay(20.0, 37.0, 0.5, t)), each(0..3))
-  expect predictions_for(values)[19] is :ready(estimate) and estimate.value.is_near(37.0, 0.05)
+  expect answers_to(values)[19].is_ready_near(37.0, 0.05)
 }
 
 // The four readings after the pause round to one value, so a fast curve fits them exactly.

@@ -1,15 +1,16 @@
 import random
 import settling { Predictor, Settings }
-import ./series { decay, each_second, feed, measured, predictions_for, thermometer, warming }
+import ./answers { answers_to, feed }
+import ./series { decay, each_second, measured, thermometer, warming }
 
 test "the answer is ready long before the reading gets there" {
   (from, to) = each((20.0, 37.0), (90.0, -5.0), (1e9, 1e9 + 10.0))
   values = measured(each_second(70, t => decay(from, to, 30.0, t)), each(0..3))
-  predictions = predictions_for(values)
-  expect predictions[0] is :no_visible_limit and predictions[25] is :tentative(_)
+  answers = answers_to(values)
+  expect answers[0].has_no_limit() and answers[25].is_tentative()
 
-  :ready(estimate) = predictions[69] else panic("it isn't ready")
-  expect estimate.low <= to <= estimate.high and estimate.width() <= 0.2
+  :ready(estimate) = answers[69].prediction else panic("it isn't ready")
+  expect not answers[69].misses(to) and estimate.width() <= 0.2
   expect (values[69] - to).abs() > 0.9
 
   true_time_left = 30.0 * ((from - to).abs() / 0.2).ln() - 69.0
@@ -19,15 +20,15 @@ test "the answer is ready long before the reading gets there" {
 test "it's ready exactly when the last few ranges were all within the tolerance" {
   required_readings = each(1, 2, 5, 12)
   values = measured(each_second(120, warming), each(0..3), noise: 0.08)
-  predictions = predictions_for(values, Settings { ..thermometer, required_readings })
-  agrees = predictions.map(p => p.estimate() is some(e) and e.high - e.low <= 0.2)
+  answers = answers_to(values, Settings { ..thermometer, required_readings })
+  agrees = answers.map(answer => answer.prediction.estimate() is some(e) and e.high - e.low <= 0.2)
 
-  for index, prediction in predictions {
+  for index, answer in answers {
     recent = agrees[..index + 1].last_items(required_readings)
-    expect (prediction is :ready(_)) == (recent.count(it_did => it_did) == required_readings)
+    expect answer.is_ready() == (recent.count(it_did => it_did) == required_readings)
   }
 
-  expect predictions[119] is :ready(_)
+  expect answers[119].is_ready()
 }
 
 test "readings can come at uneven times, on any scale" {
@@ -46,8 +47,8 @@ test "readings can come at uneven times, on any scale" {
 
 test "a process that's slower than the slowest curve has no visible limit" {
   values = each_second(100, warming)
-  predictions = predictions_for(values, Settings { ..thermometer, slowest: 20s })
-  expect predictions.all(prediction => prediction is :no_visible_limit)
+  answers = answers_to(values, Settings { ..thermometer, slowest: 20s })
+  expect answers.all(answer => answer.has_no_limit())
 }
 
 test "a bad reading is refused, and changes nothing" {
@@ -59,7 +60,7 @@ test "a bad reading is refused, and changes nothing" {
   expect predictor.add(30s, -1.1e100) fails :too_large
   expect predictor.add(29s, 30.0) fails :out_of_order
   expect predictor.add(3s, 30.0) fails :out_of_order
-  expect feed(edit predictor, values[30..], 30s) == predictions_for(values)[30..]
+  expect feed(edit predictor, values[30..], 30s) == answers_to(values)[30..]
 }
 
 test "after a restart it behaves as a new predictor does" {
@@ -71,5 +72,5 @@ test "after a restart it behaves as a new predictor does" {
   expect predictor.prediction() is :no_visible_limit and predictor.started_at() is none
 
   cooling = measured(each_second(60, t => decay(35.0, 4.0, 20.0, t)), 2)
-  expect feed(edit predictor, cooling) == predictions_for(cooling)
+  expect feed(edit predictor, cooling) == answers_to(cooling)
 }

@@ -1,6 +1,6 @@
-// Helpers that make up readings, and feed them to a predictor.
+// Helpers that make up settings, probes and readings.
 import random
-import settling { Bounds, Prediction, Predictor, Settings, Stage }
+import settling { Bounds, Settings }
 
 pub const thermometer = Settings { tolerance: 0.2, resolution: 0.01 }
 
@@ -19,11 +19,6 @@ pub fn staged(least: Duration = 20s, greatest: Duration = 80s) -> Settings {
 
 // The share of a stage that's still to come after `t` seconds.
 pub fn left(t: F64, time_constant: F64) -> F64 { (-t / time_constant).exp() }
-
-pub fn is_about(stage: Stage, seconds: F64, size: F64) -> Bool {
-  (stage.time_constant.float_seconds() / seconds).is_near(1.0, 0.02)
-    and (stage.size / size).is_near(1.0, 0.02)
-}
 
 // A probe is a function from the time in seconds to its true value.
 pub fn decay(from: F64, to: F64, time_constant: F64, t: F64) -> F64 {
@@ -77,7 +72,9 @@ pub const gentle_shapes: List<Shape> = [:straight, :gentle_square, :gentle_growt
 pub const steep_shapes: List<Shape> = [:straight, :square, :fifth_power, :growth, :doubling]
 
 // What a sensor without noise shows of a true value.
-pub fn rounded(value: F64, resolution: F64) -> F64 { (value / resolution).round() * resolution }
+pub fn rounded(value: F64, resolution: F64) -> F64 {
+  if resolution == 0.0 { value } else { (value / resolution).round() * resolution }
+}
 
 // What the thermometer shows of each true value, with its noise and its rounding.
 pub fn measured(values: [F64], seed: Int, noise: F64 = 0.02) -> List<F64> {
@@ -97,46 +94,4 @@ pub fn any_scale(edit rng: random.Rng, least: Int, most: Int) -> F64 {
 
 pub fn any_sign(edit rng: random.Rng, plus_chance: F64 = 0.5) -> F64 {
   if rng.chance(plus_chance) { 1.0 } else { -1.0 }
-}
-
-// Adds a value each second, and returns the prediction after each.
-pub fn feed(edit predictor: Predictor, values: [F64], from: Duration = 0s) -> List<Prediction> {
-  List.filled_by(values.size, index => predictor.add(from + 1s * index, values[index]))
-}
-
-pub fn predictions_for(values: [F64], settings: Settings = thermometer) -> List<Prediction> {
-  var predictor = Predictor.new(settings)
-  feed(edit predictor, values)
-}
-
-// What a predictor says after the reading at `at`.
-pub data Answer { at: Duration, prediction: Prediction, started_at: Duration? }
-
-pub fn Answer.is_ready(self) -> Bool { @prediction is :ready(_) }
-
-pub fn Answer.misses(self, final_value: F64) -> Bool {
-  @prediction.estimate() is some(estimate) and not estimate.low <= final_value <= estimate.high
-}
-
-// Reads a probe at even gaps from 0s to `end`, with this noise, and rounds to the resolution.
-pub fn follow(
-  settings: Settings,
-  gap: Duration,
-  end: Duration,
-  probe: fn(F64) -> F64,
-  noise: F64 = 0.0,
-  seed: Int = 0,
-) -> List<Answer> {
-  var predictor = Predictor.new(settings), rng = random.new(seed)
-  List.filled_by(end / gap + 1, index => {
-    at = gap * index
-    exact = probe(at.float_seconds()) + noise * rng.normal()
-    value = if settings.resolution == 0.0 { exact } else { rounded(exact, settings.resolution) }
-    prediction = predictor.add(at, value)
-    Answer { at, prediction, started_at: predictor.started_at() }
-  })
-}
-
-pub fn since(answers: [Answer], at: Duration) -> List<Answer> {
-  answers.filter(answer => answer.at >= at)
 }

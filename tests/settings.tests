@@ -1,10 +1,11 @@
 // The defaults and the limits that README.md promises.
 import settling {
-  BadReading, Predictor, ReadingCount, Resolution, Settings, TimeConstant, Tolerance,
+  BadReading, Predictor, ReadingCount, Resolution, Settings, TimeConstant, Tolerance, largest_value,
 }
 import sim
 import tasks
-import ./series { decay, each_second, predictions_for, staged, thermometer, unrounded }
+import ./answers { answers_to }
+import ./series { decay, each_second, staged, thermometer, unrounded }
 
 test "the defaults are five readings and an hour, and no second stage" {
   settings = Settings { tolerance: 0.2, resolution: 0.0 }
@@ -17,15 +18,14 @@ test "a curve has a limit if it's just faster than `slowest`, and none if it's j
   faster = each_second(300, t => decay(20.0, 37.0, 0.99 * slowest, t))
   slower = each_second(300, t => decay(20.0, 37.0, 1.01 * slowest, t))
 
-  expect predictions_for(faster, settings)[299] is :ready(estimate)
-    and estimate.value.is_near(37.0, 0.1)
-  expect predictions_for(slower, settings).all(prediction => prediction is :no_visible_limit)
+  expect answers_to(faster, settings)[299].is_ready_near(37.0, 0.1)
+  expect answers_to(slower, settings).all(answer => answer.has_no_limit())
 }
 
 test "by default, a thermometer that's level from the start is believed after about ten minutes" {
-  predictions = predictions_for(List.filled(660, 20.0))
-  expect predictions[..600].all(prediction => prediction is :no_visible_limit)
-  expect predictions[659] is :ready(_)
+  answers = answers_to(List.filled(660, 20.0))
+  expect answers[..600].all(answer => answer.has_no_limit())
+  expect answers[659].is_ready()
 }
 
 test "a setting that's out of range can't be made" {

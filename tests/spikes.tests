@@ -2,9 +2,8 @@
 // it comes before the noise is known, but it still can't be all that an answer rests on.
 import random
 import settling { Predictor, Settings }
-import ./series {
-  any_sign, follow, left, measured, predictions_for, rounded, since, spread, staged, thermometer,
-}
+import ./answers { answers_to, follow, since }
+import ./series { any_sign, left, measured, rounded, spread, staged, thermometer }
 
 // For their first seconds, this line and this slow probe give the same readings.
 test "a spike in the second reading doesn't make a line or a slow curve look settled" {
@@ -51,8 +50,8 @@ test "no spike, early or late, large or small, gives a line a limit or a curve a
 test "a level series with an early spike is still believed in the end" {
   var values = measured(List.filled(300, 20.0), 1)
   values[each(1..4)] += each(0.2, -0.5)
-  predictions = predictions_for(values, Settings { ..thermometer, slowest: 1m })
-  expect predictions[299] is :ready(estimate) and estimate.value.is_near(20.0, 0.02)
+  answers = answers_to(values, Settings { ..thermometer, slowest: 1m })
+  expect answers[299].is_ready_near(20.0, 0.02)
 }
 
 test "a spike of ten tolerances on a fast curve is left out, and the answer is soon back" {
@@ -80,7 +79,7 @@ test "however fast a curve is, a spike that stands out from the noise is left ou
       37.0 - rise * left(t, time_constant) + if t == F64(spike_at) { spike } else { 0.0 }
     })
 
-    expect answers[spike_at].prediction is :no_visible_limit
+    expect answers[spike_at].has_no_limit()
     expect answers.all(answer => answer.started_at == 0s)
     expect answers[70].is_ready() and not answers[70].misses(37.0)
   }

@@ -1,5 +1,6 @@
 import settling { Predictor }
-import ./series { decay, each_second, feed, is_about, measured, thermometer, warming }
+import ./answers { feed, is_about }
+import ./series { decay, each_second, measured, thermometer, warming }
 
 test "a plain curve has one stage, whose size is negative for a fall" {
   to = each(37.0, 4.0)

@@ -1,23 +1,17 @@
 // The rules that always hold, tried while the tolerance changes.
 import random
 import settling { Predictor, Settings }
-import ./series {
-  decay, each_second, feed, measured, predictions_for, spread, staged, thermometer, warming, within,
-}
-
-fn predictor_after(values: [F64], settings: Settings = thermometer) -> Predictor {
-  var predictor = Predictor.new(settings)
-  _ = feed(edit predictor, values)
-  predictor
-}
+import ./answers { answers_to, as_of, feed, predictions }
+import ./series { decay, each_second, measured, spread, staged, thermometer, warming, within }
 
 test "a narrower tolerance takes back a ready answer, until enough ranges in a row are within it" {
   values = measured(each_second(60, warming), 1)
-  widths = predictions_for(values)[55..].filter_map(p => p.estimate()?.width())
+  widths = answers_to(values)[55..].filter_map(answer => answer.prediction.estimate()?.width())
   widest = widths.max() else panic("there's a limit")
   expect widths[4] < 0.99 * widest
 
-  var predictor = predictor_after(values, within(1.0))
+  var predictor = Predictor.new(within(1.0))
+  _ = feed(edit predictor, values)
   predictor.set_tolerance(widest)
   expect predictor.prediction() is :ready(_)
   predictor.set_tolerance(0.99 * widest)
@@ -27,7 +21,8 @@ test "a narrower tolerance takes back a ready answer, until enough ranges in a r
 }
 
 test "a level series gains and loses its limit with the tolerance" {
-  var predictor = predictor_after(List.filled(300, 20.0))
+  var predictor = Predictor.new(thermometer)
+  _ = feed(edit predictor, List.filled(300, 20.0))
   expect predictor.prediction() is :no_visible_limit
 
   predictor.set_tolerance(1.0)
@@ -40,7 +35,8 @@ test "a level series gains and loses its limit with the tolerance" {
 
 test "no tolerance gives a sloping line a limit" {
   values = measured(each_second(60, t => 20.0 + 0.05 * t), 1)
-  var predictor = predictor_after(values, each(thermometer, staged()))
+  var predictor = Predictor.new(each(thermometer, staged()))
+  _ = feed(edit predictor, values)
   predictor.set_tolerance(1e100)
   expect predictor.prediction() is :no_visible_limit
 }
@@ -48,20 +44,22 @@ test "no tolerance gives a sloping line a limit" {
 test "a change just after a spike doesn't bring the answer back, or let the spike count" {
   var values = measured(each_second(80, warming), 1)
   values[70] += 2.0
-  var predictor = predictor_after(values[..71])
+  var predictor = Predictor.new(thermometer)
+  _ = feed(edit predictor, values[..71])
   predictor.set_tolerance(10.0)
   expect predictor.prediction() is :no_visible_limit and predictor.stages() == []
 
   later = feed(edit predictor, values[71..], 71s)
-  expect later[3] is :tentative(_) and later[4] is :ready(_)
-  expect later.map(p => p.estimate()?.value)
-    == predictions_for(values)[71..].map(p => p.estimate()?.value)
+  expect later[3].is_tentative() and later[4].is_ready()
+  expect later.map(answer => answer.prediction.estimate()?.value)
+    == answers_to(values)[71..].map(answer => answer.prediction.estimate()?.value)
 }
 
 test "a narrower tolerance notices a shift that the wider one would have let pass" {
   values = each_second(210, t => warming(t) + if t > 200.0 { 0.5 } else { 0.0 })
   (tolerance, started_at) = each((10.0, 0s), (0.2, 203s))
-  var predictor = predictor_after(values[..200], within(10.0))
+  var predictor = Predictor.new(within(10.0))
+  _ = feed(edit predictor, values[..200])
   predictor.set_tolerance(tolerance)
   _ = feed(edit predictor, values[200..], 200s)
   expect predictor.started_at() == started_at
@@ -71,17 +69,19 @@ test "a narrower tolerance notices a shift that the wider one would have let pas
 test "a spike that a wide tolerance let in can restart a narrower one, but no range misses" {
   var values = each_second(150, t => warming(t).round_to(2))
   values[50] += 2.0
-  var predictor = predictor_after(values[..61], within(10.0))
+  var predictor = Predictor.new(within(10.0))
+  _ = feed(edit predictor, values[..61])
   predictor.set_tolerance(0.2)
   expect predictor.started_at() == 0s
 
   later = feed(edit predictor, values[61..], 61s)
-  expect predictor.started_at() == 63s and later.last() is some(:ready(_))
-  expect later.all(p => p.estimate() is not some(range) or range.low <= 37.0 <= range.high)
+  expect predictor.started_at() == 63s and as_of(later, 149s).is_ready()
+  expect not later.any(answer => answer.misses(37.0))
 }
 
 test "a change in the middle of a disturbance neither hides it nor undoes the restart" {
-  var predictor = predictor_after(each_second(100, warming))
+  var predictor = Predictor.new(thermometer)
+  _ = feed(edit predictor, each_second(100, warming))
   for second in 100..103 {
     expect predictor.started_at() == 0s
     _ = predictor.add(1s * second, 10.0)
@@ -96,9 +96,10 @@ test "a change doesn't bring on a restart that the new tolerance would have had 
   var values = each_second(13, t => decay(20.0, 37.0, 8.0, t).round_to(1))
   for second in [6, 7, 9] { values[second] += 5.0 }
   settings = Settings { tolerance: 0.2, resolution: 0.1, slowest: 100s }
-  expect predictor_after(values, Settings { ..settings, tolerance: 0.5 }).started_at() == 9s
+  expect answers_to(values, Settings { ..settings, tolerance: 0.5 })[12].started_at == 9s
 
-  var predictor = predictor_after(values, settings)
+  var predictor = Predictor.new(settings)
+  _ = feed(edit predictor, values)
   predictor.set_tolerance(0.5)
   expect predictor.started_at() == 0s and predictor.prediction() is :tentative(_)
 }
@@ -146,7 +147,7 @@ test "a change that's taken back before the next reading leaves no trace" (seed:
   exact = each_second(60, t => decay(20.0, 37.0, 8.0, t) + if t > 35.0 { shift } else { 0.0 })
   values = measured(exact, rng.below(1000))
 
-  for second, expected in predictions_for(values) {
+  for second, expected in predictions(answers_to(values)) {
     expect predictor.add(1s * second, values[second]) == expected
     predictor.set_tolerance(spread(edit rng, 1e-99, 1e99))
     expect predictor.prediction().estimate() is not some(estimate) or estimate.time_left >= 0s

@@ -1,6 +1,7 @@
 import random
-import settling { Bounds, Prediction, Predictor, Settings }
-import ./series { any_sign, follow, left, rounded, since, spread, staged }
+import settling { Bounds, Predictor, Settings }
+import ./answers { Answer, follow, stays_ready_from }
+import ./series { any_sign, left, rounded, spread, staged }
 
 // A process whose second stage is within the bounds. The time constants are in seconds.
 data Process {
@@ -41,10 +42,6 @@ fn Process.predictor(self, resolution: F64) -> Predictor {
   Predictor.new(Settings { tolerance: 0.2, resolution, second_stage: @bounds })
 }
 
-fn Process.is_missed_by(self, prediction: Prediction) -> Bool {
-  prediction.estimate() is some(estimate) and not estimate.low <= @final_value <= estimate.high
-}
-
 // The gaps are uneven, and now and then there's a pause.
 fn any_times(edit rng: random.Rng, process: Process, count: Size) -> List<Duration> {
   gap = process.bounds.greatest / spread(edit rng, 5.0, 100.0).to_int_clamped()
@@ -65,9 +62,8 @@ test "without noise, every range holds the true value of a process with two stag
   resolution = if rng.chance(0.2) { 0.0 } else { spread(edit rng, 1e-4, 0.1) }
   var predictor = process.predictor(resolution)
   for at in any_times(edit rng, process, 40) {
-    exact = process.value_at(at)
-    value = if resolution == 0.0 { exact } else { rounded(exact, resolution) }
-    expect not process.is_missed_by(predictor.add(at, value))
+    value = rounded(process.value_at(at), resolution)
+    expect not Answer.after(edit predictor, at, value).misses(process.final_value)
   }
 }
 
@@ -80,11 +76,12 @@ test "with noise, at most one range in a thousand misses, and a ready answer is 
     noise = spread(edit rng, 0.002, 0.06)
     var predictor = process.predictor(0.01)
     for at in any_times(edit rng, process, 120) {
-      prediction = predictor.add(at, rounded(process.value_at(at) + noise * rng.normal(), 0.01))
-      expect prediction is not :ready(estimate) or estimate.value.is_near(process.final_value, 0.2)
-      if prediction is :ready(_) { ready += 1 }
-      if prediction is not :no_visible_limit { ranges += 1 }
-      if process.is_missed_by(prediction) { misses += 1 }
+      value = rounded(process.value_at(at) + noise * rng.normal(), 0.01)
+      answer = Answer.after(edit predictor, at, value)
+      expect not answer.is_ready_beyond(process.final_value, 0.2)
+      if answer.is_ready() { ready += 1 }
+      if not answer.has_no_limit() { ranges += 1 }
+      if answer.misses(process.final_value) { misses += 1 }
     }
   }
 
@@ -115,7 +112,7 @@ test "the range holds the true value when the stages would fit almost as well sw
   var predictor = process.predictor(0.0)
   for index in 0..120 {
     at = 500ms * index
-    expect not process.is_missed_by(predictor.add(at, process.value_at(at)))
+    expect not Answer.after(edit predictor, at, process.value_at(at)).misses(process.final_value)
   }
 }
 
@@ -125,7 +122,7 @@ test "every range holds the true value when a large second stage is just above t
   })
 
   expect not answers.any(answer => answer.misses(20.0))
-  expect since(answers, 50s).all(answer => answer.is_ready())
+  expect stays_ready_from(answers, 50s)
 }
 
 test "so it does if the readings aren't rounded" {
@@ -134,7 +131,7 @@ test "so it does if the readings aren't rounded" {
   })
 
   expect not answers.any(answer => answer.misses(20.0))
-  expect since(answers, 50s).all(answer => answer.is_ready())
+  expect stays_ready_from(answers, 50s)
 }
 
 fn dot(a: [F64], b: [F64]) -> F64 { List.filled_by(a.size, i => a[i] * b[i]).sum() }

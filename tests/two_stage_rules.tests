@@ -1,9 +1,10 @@
 // The rules that hold for one stage, tried with a second stage allowed.
 import random
 import settling { Bounds, Predictor, Settings, largest_value }
+import ./answers { Answer, answers_to, feed }
 import ./series {
-  Shape, any_scale, any_sign, decay, each_second, feed, gentle_shapes, lagging, left, measured,
-  moved, predictions_for, rounded, spread, staged,
+  Shape, any_scale, any_sign, decay, each_second, gentle_shapes, lagging, left, measured, moved,
+  rounded, spread, staged,
 }
 
 // A first stage and then a drift would follow this shift well enough to hide it.
@@ -11,9 +12,9 @@ test "a shift that's smaller than the noise still restarts" {
   set_time_limit(120s)
   values = each_second(2400, t => lagging(t) + if t < 2000.0 { 0.0 } else { 0.3 })
   var predictor = Predictor.new(staged())
-  predictions = feed(edit predictor, measured(values, 1, noise: 0.5))
+  answers = feed(edit predictor, measured(values, 1, noise: 0.5))
 
-  expect predictions[1999] is :ready(before) and before.value.is_near(37.0, 0.1)
+  expect answers[1999].is_ready_near(37.0, 0.1)
   expect predictor.started_at() is some(start) and 2000s < start
 }
 
@@ -26,13 +27,11 @@ test "wherever and whenever the probe is moved, it restarts, and no ready answer
     to = 37.0 + spread(edit rng, 2.0, 30.0) * any_sign(edit rng)
     values = each_second(moved_at + 200, t => moved(lagging, F64(moved_at), to, t))
     var predictor = Predictor.new(staged())
-    predictions = feed(edit predictor, measured(values, seed))
+    answers = feed(edit predictor, measured(values, seed))
     expect predictor.started_at() is some(start) and 1s * moved_at < start
-    expect predictions[moved_at + 10..].all(
-      p => p is not :ready(estimate) or estimate.value.is_near(to, 0.2)
-    )
+    expect answers[moved_at + 10..].all(answer => not answer.is_ready_beyond(to, 0.2))
 
-    expect predictions[moved_at + 199] is :ready(_)
+    expect answers[moved_at + 199].is_ready()
   }
 }
 
@@ -57,21 +56,21 @@ test "a straight or accelerating series with noise has no limit, even after an e
   slope = each(0.002, -0.1)
   var values = measured(each_second(120, t => 20.0 + slope * shape.height(t)), 1)
   values[each(0, 1, 4)] += each(0.0, 3.0)
-  expect predictions_for(values, staged()).all(prediction => prediction is :no_visible_limit)
+  expect answers_to(values, staged()).all(answer => answer.has_no_limit())
 }
 
 test "a process that's slower than the slowest curve has no visible limit" {
   time_constant = each(110.0, 300.0)
   values = each_second(300, t => rounded(decay(20.0, 37.0, time_constant, t), 0.01))
-  predictions = predictions_for(values, Settings { ..staged(), slowest: 100s })
-  expect predictions.all(prediction => prediction is :no_visible_limit)
+  answers = answers_to(values, Settings { ..staged(), slowest: 100s })
+  expect answers.all(answer => answer.has_no_limit())
 }
 
 test "a level series is believed in the end, and so is one that's level after a jump" {
   values = measured([each(21.5, 5.0)] + List.filled(250, 21.5), 1, noise: each(0.0, 0.02))
-  predictions = predictions_for(values, Settings { ..staged(), slowest: 2m })
-  expect predictions[..20].all(prediction => prediction is :no_visible_limit)
-  expect predictions[250] is :ready(estimate) and estimate.value.is_near(21.5, 0.02)
+  answers = answers_to(values, Settings { ..staged(), slowest: 2m })
+  expect answers[..20].all(answer => answer.has_no_limit())
+  expect answers[250].is_ready_near(21.5, 0.02)
 }
 
 // The bound on rounding grows until it would excuse a drift, and then a curve of one stage.
@@ -83,7 +82,7 @@ test "a probe that has settled stays ready, and keeps both stages" {
 
   var predictor = Predictor.new(Settings { ..staged(15s, 25s), resolution: 0.1 })
   expect feed(edit predictor, values)[200..]
-    .all(p => p is :ready(estimate) and estimate.low <= 37.0 <= estimate.high)
+    .all(answer => answer.is_ready() and not answer.misses(37.0))
 
   expect predictor.stages().size == 2
 }
@@ -108,11 +107,9 @@ test "at any scale of time, value and bounds, an estimate is finite and in order
   for step in 0..20 {
     at += 1us * if rng.chance(0.1) { 1 << rng.between(0, 55) } else { gap }
     on_curve = decay(size, 0.0, 5.0, F64(step)) + noise * rng.normal()
-    prediction = predictor.add(at, if rng.chance(0.03) { -largest_value } else { on_curve })
-    expect predictor.stages().all(stage => stage.size.is_finite() and stage.time_constant >= 0s)
-    expect prediction.estimate() is not some(estimate)
-      or (estimate.width().is_finite()
-        and estimate.low <= estimate.value <= estimate.high
-        and estimate.time_left >= 0s)
+    answer =
+      Answer.after(edit predictor, at, if rng.chance(0.03) { -largest_value } else { on_curve })
+    expect answer.stages.all(stage => stage.size.is_finite() and stage.time_constant >= 0s)
+    expect answer.is_finite_and_in_order()
   }
 }

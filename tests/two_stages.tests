@@ -1,39 +1,18 @@
 // Probes that settle in two stages, read twice a second for five minutes and rounded to 0.01.
 import random
-import settling { Prediction, Predictor, Settings, Stage }
-import ./series { is_about, lagging, left, staged, thermometer }
-
-// What the predictor says after one reading.
-data Answer { prediction: Prediction, stages: List<Stage>, started_at: Duration? }
-
-fn watch(settings: Settings, probe: fn(F64) -> F64, from: Duration = 0s) -> List<Answer> {
-  var predictor = Predictor.new(settings)
-  List.filled_by((300s - from) / 500ms + 1, index => {
-    at = from + 500ms * index
-    prediction = predictor.add(at, probe(at.float_seconds()).round_to(2))
-    Answer { prediction, stages: predictor.stages(), started_at: predictor.started_at() }
-  })
+import settling { Predictor, Settings }
+import ./answers {
+  Answer, answers_to, as_of, feed, follow, is_about, never_restarts_or_misses, since,
+  stays_ready_from,
 }
-
-fn as_of(answers: [Answer], at: Duration) -> Answer { answers[at / 500ms] }
-
-fn never_restarts_or_misses(answers: [Answer]) -> Bool {
-  answers.all(answer => {
-    answer.started_at == 0s
-      and (answer.prediction.estimate() is not some(range) or range.low <= 37.0 <= range.high)
-  })
-}
-
-fn stays_ready_from(answers: [Answer], at: Duration) -> Bool {
-  answers[at / 500ms..].all(answer => answer.prediction is :ready(_))
-}
+import ./series { each_second, lagging, left, rounded, staged, thermometer }
 
 fn creeping(t: F64) -> F64 { 37.0 - 12.5 * left(t, 2.0) - 0.5 * left(t, 60.0) }
 
 // The estimate was recorded before there was a setting for a second stage.
 test "without the setting, a probe that creeps is announced early, as it always was" {
-  answers = watch(thermometer, creeping)
-  expect as_of(answers, 5s).prediction is :tentative(_)
+  answers = follow(thermometer, 500ms, 300s, creeping)
+  expect as_of(answers, 5s).is_tentative()
   expect as_of(answers, 5.5s).prediction is :ready(estimate)
     and estimate.value.is_near(36.547_200_415, 1e-7)
     and estimate.low.is_near(36.528_870_908, 1e-7)
@@ -45,34 +24,34 @@ test "without the setting, a probe that creeps is announced early, as it always 
 }
 
 test "with the setting, a probe that creeps is only ready once it's right" {
-  answers = watch(staged(), creeping)
-  expect never_restarts_or_misses(answers) and stays_ready_from(answers, 120s)
+  answers = follow(staged(), 500ms, 300s, creeping)
+  expect never_restarts_or_misses(answers, 37.0) and stays_ready_from(answers, 120s)
 }
 
 test "the answer comes before the probe is close, and sooner with narrower bounds" {
   (settings, ready_at) = each((staged(), 80s), (staged(38s, 42s), 32s), (staged(40s, 40s), 35s))
-  answers = watch(settings, lagging)
-  expect never_restarts_or_misses(answers) and stays_ready_from(answers, ready_at)
+  answers = follow(settings, 500ms, 300s, lagging)
+  expect never_restarts_or_misses(answers, 37.0) and stays_ready_from(answers, ready_at)
 }
 
 test "a whole run with wide bounds shows both stages" {
-  answers = watch(staged(5s, 10m), lagging)
-  expect never_restarts_or_misses(answers) and stays_ready_from(answers, 59s)
+  answers = follow(staged(5s, 10m), 500ms, 300s, lagging)
+  expect never_restarts_or_misses(answers, 37.0) and stays_ready_from(answers, 59s)
   expect as_of(answers, 300s).stages is [first, second]
     and is_about(first, 3.0, 11.0)
     and is_about(second, 40.0, 2.0)
 }
 
 test "a probe with one stage never shows two" {
-  answers = watch(each(thermometer, staged()), t => 37.0 - 13.0 * left(t, 10.0))
-  expect never_restarts_or_misses(answers) and stays_ready_from(answers, 80s)
+  answers = follow(each(thermometer, staged()), 500ms, 300s, t => 37.0 - 13.0 * left(t, 10.0))
+  expect never_restarts_or_misses(answers, 37.0) and stays_ready_from(answers, 80s)
   expect answers.all(answer => answer.stages.size <= 1)
   expect as_of(answers, 300s).stages is [only] and is_about(only, 10.0, 13.0)
 }
 
 test "a probe that overshoots isn't close until it has come back" {
-  answers = watch(staged(), t => 37.0 - 15.0 * left(t, 3.0) + 2.0 * left(t, 40.0))
-  expect never_restarts_or_misses(answers)
+  answers = follow(staged(), 500ms, 300s, t => 37.0 - 15.0 * left(t, 3.0) + 2.0 * left(t, 40.0))
+  expect never_restarts_or_misses(answers, 37.0)
   expect as_of(answers, 70s).prediction.estimate() is some(estimate)
     and estimate.time_left.float_seconds().is_near(22.1, 5.0)
 
@@ -88,28 +67,30 @@ fn in_two_baths(t: F64) -> F64 {
 }
 
 test "a probe that's moved restarts, and then goes as a new predictor with that setting does" {
-  answers = watch(staged(), in_two_baths)
-  expect as_of(answers, 120s).prediction is :ready(_)
+  answers = follow(staged(), 500ms, 300s, in_two_baths)
+  expect as_of(answers, 120s).is_ready()
   expect as_of(answers, 120.5s) is Answer { prediction: :no_visible_limit, stages: [], .. }
 
   start = as_of(answers, 123s).started_at else panic("it has readings")
-  expect start > 120s and answers[start / 500ms..] == watch(staged(), in_two_baths, from: start)
-  expect as_of(answers, 300s).prediction is :ready(estimate)
-    and estimate.low <= 30.0 <= estimate.high
+  values =
+    since(answers, start).map(answer => rounded(in_two_baths(answer.at.float_seconds()), 0.01))
+  expect start > 120s and since(answers, start) == answers_to(values, staged(), start, 500ms)
+  expect as_of(answers, 300s).is_ready() and not as_of(answers, 300s).misses(30.0)
   expect as_of(answers, 300s).stages.size == 2
 }
 
 test "a lone spike is left out, whichever stage it comes in" {
   (spike_at, spike) = each((6.0, 5.0), (40.0, -0.3), (100.0, 1e30))
-  answers = watch(staged(), t => lagging(t) + if t == spike_at { spike } else { 0.0 })
-  expect never_restarts_or_misses(answers) and stays_ready_from(answers, 103s)
-  expect as_of(answers, 1s * spike_at.to_int_clamped()).prediction is :no_visible_limit
+  answers = follow(staged(), 500ms, 300s, t => lagging(t) + if t == spike_at { spike } else { 0.0 })
+  expect never_restarts_or_misses(answers, 37.0) and stays_ready_from(answers, 103s)
+  expect as_of(answers, 1s * spike_at.to_int_clamped()).has_no_limit()
   expect as_of(answers, 300s).stages is [_, second] and is_about(second, 40.0, 2.0)
 }
 
 test "with the setting, an exactly level series has a limit from its sixth reading" {
-  answers = watch(Settings { ..staged(), resolution: 0.0 }, _ => 21.5, from: 297.5s)
-  expect answers[..5].all(answer => answer.prediction is :no_visible_limit)
+  answers =
+    answers_to(List.filled(6, 21.5), Settings { ..staged(), resolution: 0.0 }, 297.5s, 500ms)
+  expect answers[..5].all(answer => answer.has_no_limit())
   expect answers[5].prediction is :tentative(estimate) and estimate.value == 21.5
 }
 
@@ -117,29 +98,24 @@ test "the setting outlives a call to restart" {
   var predictor = Predictor.new(staged())
   _ = predictor.add(1h, 5.0)
   predictor.restart()
-  for second in 0..60 {
-    _ = predictor.add(1s * second, lagging(F64(second)).round_to(2))
-  }
-
+  _ = feed(edit predictor, each_second(60, t => lagging(t).round_to(2)))
   expect predictor.stages().size == 2
 }
 
 test "a first stage and then a drift is never ready, and has no limit once the drift shows" {
   drift = each(0.02, -0.02, 0.3)
-  answers = watch(staged(), t => 35.0 - 11.0 * left(t, 3.0) + drift * t)
-  expect answers.all(answer => answer.prediction is not :ready(_))
-  expect answers[40..].all(answer => answer.prediction is :no_visible_limit and answer.stages == [])
+  answers = follow(staged(), 500ms, 300s, t => 35.0 - 11.0 * left(t, 3.0) + drift * t)
+  expect answers.all(answer => not answer.is_ready())
+  expect answers[40..].all(answer => answer.has_no_limit() and answer.stages == [])
 }
 
 // It accelerates until 14.4 s.
 fn sheathed(t: F64) -> F64 { 37.0 + 6.0 * left(t, 8.0) - 22.5 * left(t, 30.0) }
 
 test "a sheathed probe has no limit while it accelerates, and is ready later" {
-  answers = watch(staged(), sheathed)
-  expect answers[..=28].all(
-    answer => answer.prediction is :no_visible_limit and answer.stages == []
-  )
-  expect never_restarts_or_misses(answers) and stays_ready_from(answers, 100s)
+  answers = follow(staged(), 500ms, 300s, sheathed)
+  expect answers[..=28].all(answer => answer.has_no_limit() and answer.stages == [])
+  expect never_restarts_or_misses(answers, 37.0) and stays_ready_from(answers, 100s)
 }
 
 // The noise makes the rate dip, and the fits could tell the final value within seconds.
@@ -156,12 +132,13 @@ test "nor does one whose readings are fine enough to show both stages by then" {
 test "a straight or accelerating series has no limit, though two stages could follow it" {
   settings = each(staged(), staged(5s, 10m))
   is_straight = each(true, false)
-  answers = watch(settings, t => 20.0 + if is_straight { 0.05 * t } else { 0.002 * t * t })
-  expect answers.all(answer => answer.prediction is :no_visible_limit and answer.stages == [])
+  answers =
+    follow(settings, 500ms, 300s, t => 20.0 + if is_straight { 0.05 * t } else { 0.002 * t * t })
+  expect answers.all(answer => answer.has_no_limit() and answer.stages == [])
 }
 
 // On its way back, a straight line follows it more closely than any curve of one stage does.
 test "a probe that turns round and comes most of the way back keeps its limit" {
-  answers = watch(staged(), t => 37.0 - 15.0 * left(t, 10.0) + 14.0 * left(t, 25.0))
-  expect never_restarts_or_misses(answers) and stays_ready_from(answers, 90s)
+  answers = follow(staged(), 500ms, 300s, t => 37.0 - 15.0 * left(t, 10.0) + 14.0 * left(t, 25.0))
+  expect never_restarts_or_misses(answers, 37.0) and stays_ready_from(answers, 90s)
 }
