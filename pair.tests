@@ -1,15 +1,4 @@
-// The first point has to be (0, 0).
-fn fit_pair(points: [(F64, F64)], first_seconds: F64, second_seconds: F64) -> Curve {
-  var first = RunningFit.new(first_seconds), second = RunningFit.new(second_seconds)
-  var pair = RunningPair.new()
-  for (seconds, y) in points[1..] {
-    pair.add(Change.of(first, seconds, y), Change.of(second, seconds, y))
-    first.add(seconds, y)
-    second.add(seconds, y)
-  }
-
-  pair.solve(first, second, second.solve()).curve(first_seconds, second_seconds)
-}
+import ./running_pair { fit_pair }
 
 // In the shortest run, the stages differ in shape by only a few parts in a million.
 test "a pair with the right time constants recovers the curve, however little of it has passed" {
@@ -19,7 +8,7 @@ test "a pair with the right time constants recovers the curve, however little of
     (seconds, 22.5 * progress(seconds, 30.0) - 6.0 * progress(seconds, 8.0))
   })
 
-  curve = fit_pair(points, 8.0, 30.0)
+  curve = fit_pair(points[1..], 8.0, 30.0)
   expect curve.final_value().is_near(16.5, 1e-6)
   expect curve.first is some(first) and first.rise.is_near(-6.0, 1e-6)
 
@@ -28,7 +17,7 @@ test "a pair with the right time constants recovers the curve, however little of
 }
 
 test "stages that are both over by the second reading fit as one does" {
-  curve = fit_pair([(0.0, 0.0), (100.0, 4.0), (101.0, 5.0), (102.0, 6.0)], 0.5, each(1.0, 3.0))
+  curve = fit_pair([(100.0, 4.0), (101.0, 5.0), (102.0, 6.0)], 0.5, each(1.0, 3.0))
   expect curve.final_value().is_near(5.0, 1e-4) and curve.error().is_near(2.0, 1e-4)
   expect curve.fit.leverage.is_near(1.0 / 3.0, 1e-4)
 }
@@ -46,7 +35,7 @@ fn error_ending_at(points: [(F64, F64)], final_value: F64) -> F64 {
 test "a pair's sums agree with a fit to the stored readings" (early: [i8; 2], rest: List<i8>) {
   values = [i8(0), early[0], early[1]] + rest
   points = List.filled_by(values.size, index => (F64(index), F64(values[index])))
-  curve = fit_pair(points, 2.0, 7.0)
+  curve = fit_pair(points[1..], 2.0, 7.0)
   residuals = points.map(((seconds, y)) => y - curve.value_at(seconds))
   changes = List.filled_by(points.size - 1, i => residuals[i + 1] - residuals[i])
 

@@ -1,6 +1,7 @@
 import random
 import ./bank { Bank }
 import ./fit { progress }
+import ./running_pair { fit_pair }
 
 const usual = Bounds { least: 20s, greatest: 80s }
 
@@ -40,19 +41,6 @@ test "the best drift follows a first stage and then a straight line" {
   drift = solve_exact_curve(usual, t => 11.0 * progress(t, first) + 0.02 * t).drift
   expect drift.error().is_near(0.0, 1e-8)
   expect drift.value_at(150.0).is_near(11.0 * progress(150.0, first) + 3.0, 1e-3)
-}
-
-// Fits the readings, which follow (0, 0), with one pair of time constants.
-fn fit_directly(readings: [(F64, F64)], first_seconds: F64, second_seconds: F64) -> Curve {
-  var first = RunningFit.new(first_seconds), second = RunningFit.new(second_seconds)
-  var pair = RunningPair.new()
-  for (seconds, y) in readings {
-    pair.add(Change.of(first, seconds, y), Change.of(second, seconds, y))
-    first.add(seconds, y)
-    second.add(seconds, y)
-  }
-
-  pair.solve(first, second, second.solve()).curve(first_seconds, second_seconds)
 }
 
 // A search that overlooks the true curve leaves it out of the range. That's likeliest when the
@@ -103,7 +91,7 @@ test "an interpolated pair matches one that was run at those speeds" (seed: u32)
   pairs = solution.pairs else panic("it has bounds")
   for found in pairs.curves_within(2.0 * pairs.best.error() + solution.error_blur()) {
     fast = found.first else panic("a pair has two stages")
-    expected = fit_directly(readings, fast.time_constant, found.fit.time_constant)
+    expected = fit_pair(readings, fast.time_constant, found.fit.time_constant)
     expect found.error().is_near(expected.error(), solution.error_blur())
     expect found.fit.roughness.is_near(expected.fit.roughness, solution.error_blur())
     expect (found.fit.leverage / expected.fit.leverage).is_near(1.0, 1e-6)
