@@ -13,7 +13,7 @@ test "a probe with a small second stage keeps its answer once it has settled" {
 }
 
 // slow/settled.sh tries 100 runs. The seeds are fixed, since noise can look like a drift.
-test "so does one with noise" {
+test "a noisy probe with a small second stage keeps its answer once it has settled" {
   set_time_limit(120s)
   answers = follow(staged_in_tenths, 2s, 1600s, noise: 0.05, seed: each(0..8), probe: t => {
     37.0 - 2.0 * left(t, 10.0) - 0.3 * left(t, 40.0)

@@ -12,7 +12,7 @@ test "a probe that's moved early is only ready with a range that holds its new v
   expect as_of(answers, 300s).is_ready()
 }
 
-test "so is one whose sensor is coarse" {
+test "a coarse probe that's moved early is only ready with a range that holds its new value" {
   settings = Settings { tolerance: 1.0, resolution: 0.1 }
   answers =
     follow(settings, 500ms, 400s, t => moved(x => decay(20.0, 37.0, 120.0, x), 53.0, 35.0, t))

@@ -27,7 +27,7 @@ test "a fainter line passes for level, until it has moved by two steps of the se
   expect answers[150..].all(answer => answer.has_no_limit())
 }
 
-test "so does a series that accelerates from a faint start" {
+test "a faint series that accelerates passes for level, until it has moved by two steps" {
   values = shown(600, t => 0.01 * (t / 100.0).exp())
   answers = answers_to(values, hasty)
   expect values[..41] == List.filled(41, 20.01) and answers[24].is_ready()

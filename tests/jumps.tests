@@ -16,7 +16,7 @@ test "a slow curve that begins with a jump is only ready near its final value" {
   expect stays_ready_from(answers, 450s)
 }
 
-test "with noise, it isn't ready early either" {
+test "a noisy slow curve that begins with a jump isn't ready early" {
   set_time_limit(120s)
   for seed in 0..100 {
     answers = follow(within(0.5), 100ms, 30s, slow_after_a_jump, noise: 0.02, seed: seed)

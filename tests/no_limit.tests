@@ -10,7 +10,7 @@ test "an exact straight or accelerating series never shows a limit" {
   expect answers_to(values, settings).all(answer => answer.has_no_limit())
 }
 
-test "nor does one with noise and rounding" {
+test "a noisy and rounded straight or accelerating series never shows a limit" {
   shape = each(steep_shapes)
   scale = each(0.002, -0.1)
   values = measured(each_second(200, t => 20.0 + scale * shape.height(t)), each(0..2))
@@ -74,7 +74,7 @@ test "a pause in the readings doesn't make a straight line look settled" {
 }
 
 // The line has moved by three steps, but all except one of the readings are the same.
-test "nor does a burst of readings after the pause" {
+test "a burst of readings after a pause doesn't make a straight line look settled" {
   var predictor = Predictor.new(Settings { tolerance: 0.2, resolution: 0.1, slowest: 10s })
   _ = predictor.add(0s, 20.0)
   for index in 0..150 {

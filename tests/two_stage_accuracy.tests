@@ -125,7 +125,7 @@ test "every range holds the true value when a large second stage is just above t
   expect stays_ready_from(answers, 50s)
 }
 
-test "so it does if the readings aren't rounded" {
+test "every range of unrounded readings holds the true value just above the least bound" {
   answers = follow(Settings { ..staged(), resolution: 0.0 }, 1s, 120s, t => {
     20.0 + 5.0 * left(t, 10.0) + 100.0 * left(t, 22.0)
   })

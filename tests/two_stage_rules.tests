@@ -8,7 +8,7 @@ import ./series {
 }
 
 // A first stage and then a drift would follow this shift well enough to hide it.
-test "a shift that's smaller than the noise still restarts" {
+test "with `second_stage`, a shift that's smaller than the noise still restarts" {
   set_time_limit(120s)
   values = each_second(2400, t => lagging(t) + if t < 2000.0 { 0.0 } else { 0.3 })
   var predictor = Predictor.new(staged())
@@ -19,7 +19,7 @@ test "a shift that's smaller than the noise still restarts" {
 }
 
 // The seeds are fixed, since any noise is bound to mislead the fits once in a while.
-test "wherever and whenever the probe is moved, it restarts, and no ready answer is wrong for long" {
+test "with `second_stage`, a moved probe always restarts, and no ready answer is wrong for long" {
   set_time_limit(120s)
   var rng = random.new(2027)
   for seed in 0..12 {
@@ -50,7 +50,7 @@ test "noise and a second stage within the bounds don't cause a restart" {
   }
 }
 
-test "a straight or accelerating series with noise has no limit, even after an early spike" {
+test "with `second_stage`, a noisy straight or accelerating series has no limit, even with a spike" {
   set_time_limit(120s)
   shape = each(gentle_shapes + [Shape.bend])
   slope = each(0.002, -0.1)
@@ -59,14 +59,14 @@ test "a straight or accelerating series with noise has no limit, even after an e
   expect answers_to(values, staged()).all(answer => answer.has_no_limit())
 }
 
-test "a process that's slower than the slowest curve has no visible limit" {
+test "with `second_stage`, a process that's slower than the slowest curve has no visible limit" {
   time_constant = each(110.0, 300.0)
   values = each_second(300, t => rounded(decay(20.0, 37.0, time_constant, t), 0.01))
   answers = answers_to(values, Settings { ..staged(), slowest: 100s })
   expect answers.all(answer => answer.has_no_limit())
 }
 
-test "a level series is believed in the end, and so is one that's level after a jump" {
+test "with `second_stage`, a level series is believed in the end, even after a jump" {
   values = measured([each(21.5, 5.0)] + List.filled(250, 21.5), 1, noise: each(0.0, 0.02))
   answers = answers_to(values, Settings { ..staged(), slowest: 2m })
   expect answers[..20].all(answer => answer.has_no_limit())
@@ -74,7 +74,7 @@ test "a level series is believed in the end, and so is one that's level after a 
 }
 
 // The bound on rounding grows until it would excuse a drift, and then a curve of one stage.
-test "a probe that has settled stays ready, and keeps both stages" {
+test "with `second_stage`, a probe that has settled stays ready, and keeps both stages" {
   set_time_limit(120s)
   values = each_second(1500, t => {
     rounded(37.0 - 11.0 * left(t, 2.0) - 0.9 * left(t, 20.0), 0.1)

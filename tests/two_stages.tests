@@ -9,8 +9,8 @@ import ./series { each_second, lagging, left, rounded, staged, thermometer }
 
 fn creeping(t: F64) -> F64 { 37.0 - 12.5 * left(t, 2.0) - 0.5 * left(t, 60.0) }
 
-// The estimate was recorded before there was a setting for a second stage.
-test "without the setting, a probe that creeps is announced early, as it always was" {
+// The estimate is that of the curves of one stage alone, so any pair among them would move it.
+test "without `second_stage`, a probe that creeps is announced early" {
   answers = follow(thermometer, 500ms, 300s, creeping)
   expect as_of(answers, 5s).is_tentative()
   expect as_of(answers, 5.5s).prediction is :ready(estimate)
@@ -23,7 +23,7 @@ test "without the setting, a probe that creeps is announced early, as it always 
   expect answers.all(answer => answer.stages.size <= 1)
 }
 
-test "with the setting, a probe that creeps is only ready once it's right" {
+test "with `second_stage`, a probe that creeps is only ready once it's right" {
   answers = follow(staged(), 500ms, 300s, creeping)
   expect never_restarts_or_misses(answers, 37.0) and stays_ready_from(answers, 120s)
 }
@@ -66,7 +66,7 @@ fn in_two_baths(t: F64) -> F64 {
   if u <= 0.0 { lagging(t) } else { 30.0 + 6.0 * left(u, 3.0) + 0.9 * left(u, 40.0) }
 }
 
-test "a probe that's moved restarts, and then goes as a new predictor with that setting does" {
+test "with `second_stage`, a moved probe restarts, and then goes as a new predictor does" {
   answers = follow(staged(), 500ms, 300s, in_two_baths)
   expect as_of(answers, 120s).is_ready()
   expect as_of(answers, 120.5s) is Answer { prediction: :no_visible_limit, stages: [], .. }
@@ -79,7 +79,7 @@ test "a probe that's moved restarts, and then goes as a new predictor with that 
   expect as_of(answers, 300s).stages.size == 2
 }
 
-test "a lone spike is left out, whichever stage it comes in" {
+test "with `second_stage`, a lone spike is left out, whichever stage it comes in" {
   (spike_at, spike) = each((6.0, 5.0), (40.0, -0.3), (100.0, 1e30))
   answers = follow(staged(), 500ms, 300s, t => lagging(t) + if t == spike_at { spike } else { 0.0 })
   expect never_restarts_or_misses(answers, 37.0) and stays_ready_from(answers, 103s)
@@ -87,14 +87,14 @@ test "a lone spike is left out, whichever stage it comes in" {
   expect as_of(answers, 300s).stages is [_, second] and is_about(second, 40.0, 2.0)
 }
 
-test "with the setting, an exactly level series has a limit from its sixth reading" {
+test "with `second_stage`, an exactly level series has a limit from its sixth reading" {
   answers =
     answers_to(List.filled(6, 21.5), Settings { ..staged(), resolution: 0.0 }, 297.5s, 500ms)
   expect answers[..5].all(answer => answer.has_no_limit())
   expect answers[5].prediction is :tentative(estimate) and estimate.value == 21.5
 }
 
-test "the setting outlives a call to restart" {
+test "`second_stage` outlives a call to restart" {
   var predictor = Predictor.new(staged())
   _ = predictor.add(1h, 5.0)
   predictor.restart()
@@ -119,7 +119,7 @@ test "a sheathed probe has no limit while it accelerates, and is ready later" {
 }
 
 // The noise makes the rate dip, and the fits could tell the final value within seconds.
-test "nor does one whose readings are fine enough to show both stages by then" {
+test "a sheathed probe has no limit while it accelerates, even if fine readings show both stages" {
   var predictor = Predictor.new(Settings { ..staged(), resolution: 0.0 }), rng = random.new(1)
   direction = each(1.0, -1.0)
   for index in 0..=288 {
