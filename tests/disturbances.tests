@@ -51,41 +51,6 @@ test "after a disturbance it behaves as a new predictor does" {
   expect start > 100 and since(answers, 1s * start) == answers_to(values[start..], from: 1s * start)
 }
 
-test "a jump withdraws the answer at once, and restarts on its third reading" {
-  var predictor = Predictor.new(thermometer)
-  _ = feed(edit predictor, measured(each_second(100, warming), 1))
-  expect predictor.prediction() is :ready(_)
-
-  value = each(30.0, 37.0, 1e100)
-  expect predictor.add(100s, value) is :no_visible_limit
-  expect predictor.add(101s, value) is :no_visible_limit and predictor.started_at() == 0s
-  expect predictor.add(102s, value) is :no_visible_limit and predictor.started_at() == 102s
-}
-
-test "a lone spike is left out of the fits, and the agreement has to be earned again" {
-  var values = measured(each_second(100, warming), 1), predictor = Predictor.new(thermometer)
-  values[80] = each(85.0, -127.0, 9.9e37)
-  answers = feed(edit predictor, values)
-
-  expect predictor.started_at() == 0s
-  expect answers[79].is_ready() and answers[80].has_no_limit()
-  expect answers[81..85].all(answer => answer.is_tentative())
-  expect answers[85].is_ready_near(37.0, 0.1)
-}
-
-test "spikes on alternate sides aren't a disturbance" {
-  var values = measured(each_second(100, warming), 1), predictor = Predictor.new(thermometer)
-  for second in 80..84 {
-    values[second] = if second % 2 == 0 { 85.0 } else { -127.0 }
-  }
-
-  answers = feed(edit predictor, values)
-
-  expect predictor.started_at() == 0s
-  expect answers[80..84].all(answer => answer.has_no_limit())
-  expect answers[88].is_ready_near(37.0, 0.1)
-}
-
 test "a sensor that gets much noisier is trusted again, and doesn't stall the answer" {
   var predictor = Predictor.new(thermometer)
   values = each_second(300, t => {
@@ -105,28 +70,12 @@ test "the readings may begin before the probe is dipped" {
   expect answers.all(answer => not answer.is_ready_beyond(37.0, 0.2))
 }
 
-test "a spike that comes before the noise is known doesn't stall the answer" {
-  var values = measured(each_second(100, warming), 1)
-  values[each(0..4)] = 85.0
-  expect answers_to(values)[99].is_ready_near(37.0, 0.1)
-}
-
 test "noise alone doesn't restart a curve or a straight line" {
   is_straight = each(false, true)
   values = each_second(600, t => if is_straight { 0.1 * t } else { warming(t) })
   var predictor = Predictor.new(thermometer)
   _ = feed(edit predictor, measured(values, 1, noise: each(0.0, 0.02, 0.5)))
   expect predictor.started_at() == 0s
-}
-
-test "a jump is noticed even if it's tiny beside the distance that the readings have come" {
-  var predictor = Predictor.new(unrounded)
-  values = each_second(1503, t => decay(0.0, 5000.0, 600.0, t))
-  _ = feed(edit predictor, values[..1500])
-  expect predictor.prediction() is :ready(_) and predictor.started_at() == 0s
-
-  _ = feed(edit predictor, values[1500..].map(value => value + 0.3), 1500s)
-  expect predictor.started_at() == 1502s
 }
 
 // Its readings stay on one value for a long time, so their jitter shows no noise at all.
@@ -168,13 +117,6 @@ test "the noise is taken to be at least a tenth of the tolerance" {
   expect start_after_shift(values, 100, direction * 0.03, unrounded) == 0
   expect 103 < start_after_shift(values, 100, direction * 0.06, unrounded) <= 108
   expect start_after_shift(values, 100, direction * 0.12, unrounded) == 102
-}
-
-// The last step comes late, so the residuals stay on one side for many readings.
-test "a curve that ends just past a step of the sensor isn't taken for a jump" {
-  var predictor = Predictor.new(Settings { tolerance: 0.2, resolution: 0.1 })
-  values = each_second(100, t => rounded(decay(36.052, 37.052, 2.5, t), 0.1))
-  expect feed(edit predictor, values)[99].is_ready() and predictor.started_at() == 0s
 }
 
 test "an undisturbed curve never restarts, wherever it ends between two steps" (seed: u64) {

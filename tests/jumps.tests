@@ -1,9 +1,64 @@
-// Readings that are level and then jump follow no decay, though a fast one comes closer to them
-// than a straight line does.
+// A jump follows no decay, though a fast curve comes closer to an early one than a straight line
+// does. It has to be told from a curve that really is that fast.
 import random
-import settling { Settings }
-import ./answers { follow, stays_ready_from }
-import ./series { any_sign, left, spread, staged, within }
+import settling { Predictor, Settings }
+import ./answers { answers_to, feed, follow, stays_ready_from }
+import ./series {
+  any_sign, decay, each_second, left, measured, rounded, spread, staged, thermometer, unrounded,
+  warming, within,
+}
+
+test "a jump withdraws the answer at once, and restarts on its third reading" {
+  var predictor = Predictor.new(thermometer)
+  _ = feed(edit predictor, measured(each_second(100, warming), 1))
+  expect predictor.prediction() is :ready(_)
+
+  value = each(30.0, 37.0, 1e100)
+  expect predictor.add(100s, value) is :no_visible_limit
+  expect predictor.add(101s, value) is :no_visible_limit and predictor.started_at() == 0s
+  expect predictor.add(102s, value) is :no_visible_limit and predictor.started_at() == 102s
+}
+
+test "a jump is noticed even if it's tiny beside the distance that the readings have come" {
+  var predictor = Predictor.new(unrounded)
+  values = each_second(1503, t => decay(0.0, 5000.0, 600.0, t))
+  _ = feed(edit predictor, values[..1500])
+  expect predictor.prediction() is :ready(_) and predictor.started_at() == 0s
+
+  _ = feed(edit predictor, values[1500..].map(value => value + 0.3), 1500s)
+  expect predictor.started_at() == 1502s
+}
+
+test "a glitch in the first reading isn't a curve that has leveled off" {
+  values = each_second(100, t => 20.0 + 0.002 * t)
+  var readings = measured(values, each(0..3), noise: each(0.0, 0.02))
+  readings[0] = each(0.0, 20.3, 85.0)
+  expect answers_to(readings).all(answer => answer.has_no_limit())
+}
+
+test "a series that's level after its first reading is judged as a level one" {
+  values = measured([20.0] + List.filled(140, 37.0), 1)
+  answers = answers_to(values, Settings { ..thermometer, slowest: 2m })
+  expect answers[..20].all(answer => answer.has_no_limit())
+  expect answers[140].is_ready_near(37.0, 0.02)
+}
+
+test "a run that's only a jump restarts on its 16th reading, even if the second is a step short" {
+  var predictor = Predictor.new(thermometer)
+  answers = feed(edit predictor, [20.0, each(37.0, 36.99)] + List.filled(30, 37.0))
+  expect answers.all(answer => answer.has_no_limit())
+  expect predictor.started_at() == 15s
+}
+
+test "a second reading that's a few steps short shows a curve, and goes on showing it" {
+  answers = answers_to([20.0, 36.97] + List.filled(100, 37.0))
+  expect answers[20..].all(answer => answer.is_ready_near(37.0, 0.01))
+}
+
+test "a curve that's over within a few readings still has a limit" {
+  values = measured(each_second(20, t => decay(20.0, 37.0, 0.5, t)), each(0..3))
+  expect answers_to(values)[19].is_ready_near(37.0, 0.05)
+}
 
 // Its first three readings are too low, if it's read ten times a second.
 fn slow_after_a_jump(t: F64) -> F64 {
@@ -54,4 +109,11 @@ test "no jump that stands out, early or late, gives a line a limit or a curve a 
 
     expect not answers.any(answer => answer.is_ready() and answer.misses(37.0))
   }
+}
+
+// The last step comes late, so the residuals stay on one side for many readings.
+test "a curve that ends just past a step of the sensor isn't taken for a jump" {
+  var predictor = Predictor.new(Settings { tolerance: 0.2, resolution: 0.1 })
+  values = each_second(100, t => rounded(decay(36.052, 37.052, 2.5, t), 0.1))
+  expect feed(edit predictor, values)[99].is_ready() and predictor.started_at() == 0s
 }

@@ -2,8 +2,42 @@
 // it comes before the noise is known, but it still can't be all that an answer rests on.
 import random
 import settling { Predictor, Settings }
-import ./answers { answers_to, follow, since }
-import ./series { any_sign, left, measured, rounded, spread, staged, thermometer }
+import ./answers {
+  answers_to, as_of, feed, follow, is_about, never_restarts_or_misses, since, stays_ready_from,
+}
+import ./series {
+  any_sign, each_second, lagging, left, measured, rounded, spread, staged, thermometer, warming,
+}
+
+test "a lone spike is left out of the fits, and the agreement has to be earned again" {
+  var values = measured(each_second(100, warming), 1), predictor = Predictor.new(thermometer)
+  values[80] = each(85.0, -127.0, 9.9e37)
+  answers = feed(edit predictor, values)
+
+  expect predictor.started_at() == 0s
+  expect answers[79].is_ready() and answers[80].has_no_limit()
+  expect answers[81..85].all(answer => answer.is_tentative())
+  expect answers[85].is_ready_near(37.0, 0.1)
+}
+
+test "spikes on alternate sides aren't a disturbance" {
+  var values = measured(each_second(100, warming), 1), predictor = Predictor.new(thermometer)
+  for second in 80..84 {
+    values[second] = if second % 2 == 0 { 85.0 } else { -127.0 }
+  }
+
+  answers = feed(edit predictor, values)
+
+  expect predictor.started_at() == 0s
+  expect answers[80..84].all(answer => answer.has_no_limit())
+  expect answers[88].is_ready_near(37.0, 0.1)
+}
+
+test "a spike that comes before the noise is known doesn't stall the answer" {
+  var values = measured(each_second(100, warming), 1)
+  values[each(0..4)] = 85.0
+  expect answers_to(values)[99].is_ready_near(37.0, 0.1)
+}
 
 // For their first seconds, this line and this slow probe give the same readings.
 test "a spike in the second reading doesn't make a line or a slow curve look settled" {
@@ -83,4 +117,12 @@ test "however fast a curve is, a spike that stands out from the noise is left ou
     expect answers.all(answer => answer.started_at == 0s)
     expect answers[70].is_ready() and not answers[70].misses(37.0)
   }
+}
+
+test "with `second_stage`, a lone spike is left out, whichever stage it comes in" {
+  (spike_at, spike) = each((6.0, 5.0), (40.0, -0.3), (100.0, 1e30))
+  answers = follow(staged(), 500ms, 300s, t => lagging(t) + if t == spike_at { spike } else { 0.0 })
+  expect never_restarts_or_misses(answers, 37.0) and stays_ready_from(answers, 103s)
+  expect as_of(answers, 1s * spike_at.to_int_clamped()).has_no_limit()
+  expect as_of(answers, 300s).stages is [_, second] and is_about(second, 40.0, 2.0)
 }

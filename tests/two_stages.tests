@@ -79,14 +79,6 @@ test "with `second_stage`, a moved probe restarts, and then goes as a new predic
   expect as_of(answers, 300s).stages.size == 2
 }
 
-test "with `second_stage`, a lone spike is left out, whichever stage it comes in" {
-  (spike_at, spike) = each((6.0, 5.0), (40.0, -0.3), (100.0, 1e30))
-  answers = follow(staged(), 500ms, 300s, t => lagging(t) + if t == spike_at { spike } else { 0.0 })
-  expect never_restarts_or_misses(answers, 37.0) and stays_ready_from(answers, 103s)
-  expect as_of(answers, 1s * spike_at.to_int_clamped()).has_no_limit()
-  expect as_of(answers, 300s).stages is [_, second] and is_about(second, 40.0, 2.0)
-}
-
 test "with `second_stage`, an exactly level series has a limit from its sixth reading" {
   answers =
     answers_to(List.filled(6, 21.5), Settings { ..staged(), resolution: 0.0 }, 297.5s, 500ms)
