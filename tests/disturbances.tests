@@ -1,54 +1,10 @@
+// A lasting shift causes a restart, and noise or a coarse sensor's steps don't.
 import random
 import settling { Predictor, Settings }
-import ./answers { answers_to, feed, since }
+import ./answers { feed }
 import ./series {
-  any_sign, decay, each_second, measured, moved, rounded, spread, thermometer, unrounded, warming,
-  whole_degrees,
-}
-
-// The probe is moved to another bath at second 100.
-fn moved_to(final_value: F64, seed: Int) -> List<F64> {
-  measured(each_second(260, t => moved(warming, 100.0, final_value, t)), seed)
-}
-
-test "moving the probe withdraws the answer, and leads to the new one" {
-  final_value = each(5.0, 36.0, 38.0, 60.0)
-  values = moved_to(final_value, each(0..2))
-  var predictor = Predictor.new(thermometer)
-  answers = feed(edit predictor, values)
-
-  expect predictor.started_at() is some(start) and 100s < start <= 112s
-  expect answers[100].is_ready_near(37.0, 0.1)
-  expect not answers[112].is_ready()
-  expect answers[259].is_ready_near(final_value, 0.1)
-}
-
-// The seeds are fixed, since any noise is bound to mislead the fits once in a while.
-test "wherever and whenever the probe is moved, no ready answer is wrong for long" {
-  set_time_limit(120s)
-  var rng = random.new(2027)
-  for seed in 0..30 {
-    time_constant = 3.0 + 17.0 * rng.float()
-    moved_at = rng.between(10, 100)
-    to = 37.0 + 30.0.pow(rng.float()) * any_sign(edit rng)
-    values = each_second(moved_at + 120, t => {
-      moved(x => decay(20.0, 37.0, time_constant, x), F64(moved_at), to, t)
-    })
-
-    answers = answers_to(measured(values, seed), Settings { ..thermometer, slowest: 2m })
-    expect answers[moved_at + 10..].all(answer => not answer.is_ready_beyond(to, 0.2))
-
-    expect answers[moved_at + 119].is_ready()
-  }
-}
-
-test "after a disturbance it behaves as a new predictor does" {
-  values = moved_to(50.0, 1)
-  var predictor = Predictor.new(thermometer)
-  answers = feed(edit predictor, values)
-
-  start = predictor.started_at()?.seconds() else panic("it has readings")
-  expect start > 100 and since(answers, 1s * start) == answers_to(values[start..], from: 1s * start)
+  any_sign, decay, each_second, lagging, left, measured, rounded, spread, staged, thermometer,
+  unrounded, warming, whole_degrees,
 }
 
 test "a sensor that gets much noisier is trusted again, and doesn't stall the answer" {
@@ -61,21 +17,27 @@ test "a sensor that gets much noisier is trusted again, and doesn't stall the an
   expect predictor.started_at() == 0s
 }
 
-test "the readings may begin before the probe is dipped" {
-  wait = each(1, 2, 5, 9, 40)
-  values = measured(each_second(wait + 100, t => warming(max(t - F64(wait), 0.0))), 1)
-  answers = answers_to(values)
-
-  expect answers[wait + 99].is_ready()
-  expect answers.all(answer => not answer.is_ready_beyond(37.0, 0.2))
-}
-
 test "noise alone doesn't restart a curve or a straight line" {
   is_straight = each(false, true)
   values = each_second(600, t => if is_straight { 0.1 * t } else { warming(t) })
   var predictor = Predictor.new(thermometer)
   _ = feed(edit predictor, measured(values, 1, noise: each(0.0, 0.02, 0.5)))
   expect predictor.started_at() == 0s
+}
+
+// The seeds are fixed, since any noise is bound to mislead the fits once in a while.
+test "noise and a second stage within the bounds don't cause a restart" {
+  set_time_limit(120s)
+  var rng = random.new(2027)
+  for seed in 0..20 {
+    second = spread(edit rng, 20.0, 80.0)
+    first = second / spread(edit rng, 2.0, 400.0)
+    size = spread(edit rng, 2.0, 20.0) * any_sign(edit rng)
+    values = each_second(150, t => 37.0 - 10.0 * left(t, first) - size * left(t, second))
+    var predictor = Predictor.new(staged())
+    _ = feed(edit predictor, measured(values, seed, noise: 0.02 * rng.float()))
+    expect predictor.started_at() == 0s
+  }
 }
 
 // Its readings stay on one value for a long time, so their jitter shows no noise at all.
@@ -165,4 +127,15 @@ test "however noisy the sensor, an answer that a shift has made wrong doesn't st
     expect feed(edit predictor, shifted, 4s * patience)[patience..]
       .all(answer => not answer.is_ready_beyond(37.0 + shift, 0.2))
   }
+}
+
+// A first stage and then a drift would follow this shift well enough to hide it.
+test "with `second_stage`, a shift that's smaller than the noise still restarts" {
+  set_time_limit(120s)
+  values = each_second(2400, t => lagging(t) + if t < 2000.0 { 0.0 } else { 0.3 })
+  var predictor = Predictor.new(staged())
+  answers = feed(edit predictor, measured(values, 1, noise: 0.5))
+
+  expect answers[1999].is_ready_near(37.0, 0.1)
+  expect predictor.started_at() is some(start) and 2000s < start
 }

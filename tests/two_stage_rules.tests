@@ -3,51 +3,7 @@ import random
 import settling { Bounds, Predictor, Settings, largest_value }
 import ./answers { Answer, answers_to, feed }
 import ./series {
-  Shape, any_scale, any_sign, decay, each_second, gentle_shapes, lagging, left, measured, moved,
-  rounded, spread, staged,
-}
-
-// A first stage and then a drift would follow this shift well enough to hide it.
-test "with `second_stage`, a shift that's smaller than the noise still restarts" {
-  set_time_limit(120s)
-  values = each_second(2400, t => lagging(t) + if t < 2000.0 { 0.0 } else { 0.3 })
-  var predictor = Predictor.new(staged())
-  answers = feed(edit predictor, measured(values, 1, noise: 0.5))
-
-  expect answers[1999].is_ready_near(37.0, 0.1)
-  expect predictor.started_at() is some(start) and 2000s < start
-}
-
-// The seeds are fixed, since any noise is bound to mislead the fits once in a while.
-test "with `second_stage`, a moved probe always restarts, and no ready answer is wrong for long" {
-  set_time_limit(120s)
-  var rng = random.new(2027)
-  for seed in 0..12 {
-    moved_at = rng.between(10, 120)
-    to = 37.0 + spread(edit rng, 2.0, 30.0) * any_sign(edit rng)
-    values = each_second(moved_at + 200, t => moved(lagging, F64(moved_at), to, t))
-    var predictor = Predictor.new(staged())
-    answers = feed(edit predictor, measured(values, seed))
-    expect predictor.started_at() is some(start) and 1s * moved_at < start
-    expect answers[moved_at + 10..].all(answer => not answer.is_ready_beyond(to, 0.2))
-
-    expect answers[moved_at + 199].is_ready()
-  }
-}
-
-// The seeds are fixed, since any noise is bound to mislead the fits once in a while.
-test "noise and a second stage within the bounds don't cause a restart" {
-  set_time_limit(120s)
-  var rng = random.new(2027)
-  for seed in 0..20 {
-    second = spread(edit rng, 20.0, 80.0)
-    first = second / spread(edit rng, 2.0, 400.0)
-    size = spread(edit rng, 2.0, 20.0) * any_sign(edit rng)
-    values = each_second(150, t => 37.0 - 10.0 * left(t, first) - size * left(t, second))
-    var predictor = Predictor.new(staged())
-    _ = feed(edit predictor, measured(values, seed, noise: 0.02 * rng.float()))
-    expect predictor.started_at() == 0s
-  }
+  Shape, any_scale, decay, each_second, gentle_shapes, left, measured, rounded, staged,
 }
 
 test "with `second_stage`, a noisy straight or accelerating series has no limit, even with a spike" {

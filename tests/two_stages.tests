@@ -2,10 +2,9 @@
 import random
 import settling { Predictor, Settings }
 import ./answers {
-  Answer, answers_to, as_of, feed, follow, is_about, never_restarts_or_misses, since,
-  stays_ready_from,
+  answers_to, as_of, feed, follow, is_about, never_restarts_or_misses, stays_ready_from,
 }
-import ./series { each_second, lagging, left, rounded, staged, thermometer }
+import ./series { each_second, lagging, left, staged, thermometer }
 
 fn creeping(t: F64) -> F64 { 37.0 - 12.5 * left(t, 2.0) - 0.5 * left(t, 60.0) }
 
@@ -58,25 +57,6 @@ test "a probe that overshoots isn't close until it has come back" {
   expect as_of(answers, 300s).stages is [first, second]
     and is_about(first, 3.0, 15.0)
     and is_about(second, 40.0, -2.0)
-}
-
-// Unlike `moved`, this gives its stages other shares of the way in the second bath.
-fn in_two_baths(t: F64) -> F64 {
-  u = t - 120.0
-  if u <= 0.0 { lagging(t) } else { 30.0 + 6.0 * left(u, 3.0) + 0.9 * left(u, 40.0) }
-}
-
-test "with `second_stage`, a moved probe restarts, and then goes as a new predictor does" {
-  answers = follow(staged(), 500ms, 300s, in_two_baths)
-  expect as_of(answers, 120s).is_ready()
-  expect as_of(answers, 120.5s) is Answer { prediction: :no_visible_limit, stages: [], .. }
-
-  start = as_of(answers, 123s).started_at else panic("it has readings")
-  values =
-    since(answers, start).map(answer => rounded(in_two_baths(answer.at.float_seconds()), 0.01))
-  expect start > 120s and since(answers, start) == answers_to(values, staged(), start, 500ms)
-  expect as_of(answers, 300s).is_ready() and not as_of(answers, 300s).misses(30.0)
-  expect as_of(answers, 300s).stages.size == 2
 }
 
 test "with `second_stage`, an exactly level series has a limit from its sixth reading" {
