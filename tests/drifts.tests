@@ -1,10 +1,24 @@
 // With a second stage allowed, a probe that has settled has to be told from one that drifts.
 import random
-import settling { Settings }
-import ./answers { follow, since, stays_ready_from }
-import ./series { any_sign, left, spread, staged }
+import settling { Predictor, Settings }
+import ./answers { feed, follow, since, stays_ready_from }
+import ./series { any_sign, each_second, left, rounded, spread, staged }
 
 const staged_in_tenths = Settings { ..staged(), resolution: 0.1 }
+
+// The bound on rounding grows until it would excuse a drift, and then a curve of one stage.
+test "with `second_stage`, a probe that has settled stays ready, and keeps both stages" {
+  set_time_limit(120s)
+  values = each_second(1500, t => {
+    rounded(37.0 - 11.0 * left(t, 2.0) - 0.9 * left(t, 20.0), 0.1)
+  })
+
+  var predictor = Predictor.new(Settings { ..staged(15s, 25s), resolution: 0.1 })
+  expect feed(edit predictor, values)[200..]
+    .all(answer => answer.is_ready() and not answer.misses(37.0))
+
+  expect predictor.stages().size == 2
+}
 
 test "a probe with a small second stage keeps its answer once it has settled" {
   answers =
@@ -20,6 +34,13 @@ test "a noisy probe with a small second stage keeps its answer once it has settl
   })
 
   expect stays_ready_from(answers, 1000s)
+}
+
+test "a first stage and then a drift is never ready, and has no limit once the drift shows" {
+  drift = each(0.02, -0.02, 0.3)
+  answers = follow(staged(), 500ms, 300s, t => 35.0 - 11.0 * left(t, 3.0) + drift * t)
+  expect answers.all(answer => not answer.is_ready())
+  expect answers[40..].all(answer => answer.has_no_limit() and answer.stages == [])
 }
 
 test "a drift that would cover the tolerance within `slowest` is never ready" {

@@ -1,6 +1,10 @@
+// A series that's straight, accelerating or slower than `slowest` has no visible limit.
 import settling { Predictor, Settings }
-import ./answers { answers_to }
-import ./series { each_second, measured, rounded, steep_shapes, thermometer, unrounded }
+import ./answers { answers_to, follow }
+import ./series {
+  Shape, decay, each_second, gentle_shapes, measured, rounded, staged, steep_shapes, thermometer,
+  unrounded, warming,
+}
 
 test "an exact straight or accelerating series never shows a limit" {
   shape = each(steep_shapes)
@@ -17,19 +21,21 @@ test "a noisy and rounded straight or accelerating series never shows a limit" {
   expect answers_to(values).all(answer => answer.has_no_limit())
 }
 
-test "a level series is ready once it has been level for long enough" {
-  values = measured(List.filled(120, 21.5), 1, noise: each(0.0, 0.02))
-  answers = answers_to(values, Settings { ..thermometer, slowest: 2m })
-  expect answers[8].has_no_limit()
-  expect answers[119].prediction is :ready(estimate)
-    and estimate.value.is_near(21.5, 0.02)
-    and estimate.time_left == 0s
+test "a straight or accelerating series has no limit, though two stages could follow it" {
+  settings = each(staged(), staged(5s, 10m))
+  is_straight = each(true, false)
+  answers =
+    follow(settings, 500ms, 300s, t => 20.0 + if is_straight { 0.05 * t } else { 0.002 * t * t })
+  expect answers.all(answer => answer.has_no_limit() and answer.stages == [])
 }
 
-test "an exactly level series has a limit from its fourth reading" {
-  answers = answers_to(List.filled(4, 21.5), unrounded)
-  expect answers[..3].all(answer => answer.has_no_limit())
-  expect answers[3].prediction is :tentative(estimate) and estimate.value == 21.5
+test "with `second_stage`, a noisy straight or accelerating series has no limit, even with a spike" {
+  set_time_limit(120s)
+  shape = each(gentle_shapes + [Shape.bend])
+  slope = each(0.002, -0.1)
+  var values = measured(each_second(120, t => 20.0 + slope * shape.height(t)), 1)
+  values[each(0, 1, 4)] += each(0.0, 3.0)
+  expect answers_to(values, staged()).all(answer => answer.has_no_limit())
 }
 
 // The four readings after the pause round to one value, so a fast curve fits them exactly.
@@ -50,4 +56,17 @@ test "a burst of readings after a pause doesn't make a straight line look settle
     at = 100s + 100ms * index
     expect predictor.add(at, rounded(20.0 + 0.003 * at.float_seconds(), 0.1)) is :no_visible_limit
   }
+}
+
+test "a process that's slower than the slowest curve has no visible limit" {
+  values = each_second(100, warming)
+  answers = answers_to(values, Settings { ..thermometer, slowest: 20s })
+  expect answers.all(answer => answer.has_no_limit())
+}
+
+test "with `second_stage`, a process that's slower than the slowest curve has no visible limit" {
+  time_constant = each(110.0, 300.0)
+  values = each_second(300, t => rounded(decay(20.0, 37.0, time_constant, t), 0.01))
+  answers = answers_to(values, Settings { ..staged(), slowest: 100s })
+  expect answers.all(answer => answer.has_no_limit())
 }

@@ -45,12 +45,6 @@ test "readings can come at uneven times, on any scale" {
   expect predictor.started_at() == -5h
 }
 
-test "a process that's slower than the slowest curve has no visible limit" {
-  values = each_second(100, warming)
-  answers = answers_to(values, Settings { ..thermometer, slowest: 20s })
-  expect answers.all(answer => answer.has_no_limit())
-}
-
 test "a bad reading is refused, and changes nothing" {
   values = measured(each_second(60, warming), 1)
   var predictor = Predictor.new(thermometer)

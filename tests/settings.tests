@@ -22,12 +22,6 @@ test "a curve has a limit if it's just faster than `slowest`, and none if it's j
   expect answers_to(slower, settings).all(answer => answer.has_no_limit())
 }
 
-test "by default, a thermometer that's level from the start is believed after about ten minutes" {
-  answers = answers_to(List.filled(660, 20.0))
-  expect answers[..600].all(answer => answer.has_no_limit())
-  expect answers[659].is_ready()
-}
-
 test "a setting that's out of range can't be made" {
   expect [0.0, 9e-101, 1.1e100, -0.2, F64.nan()].all(x => Tolerance.of(x) is none)
   expect [1e-100, 1e100].all(x => Tolerance.of(x) is not none)

@@ -1,7 +1,7 @@
 import random
-import settling { Bounds, Predictor, Settings }
+import settling { Bounds, Predictor, Settings, largest_value }
 import ./answers { Answer, follow, stays_ready_from }
-import ./series { any_sign, left, rounded, spread, staged }
+import ./series { any_scale, any_sign, decay, left, rounded, spread, staged }
 
 // A process whose second stage is within the bounds. The time constants are in seconds.
 data Process {
@@ -132,6 +132,33 @@ test "every range of unrounded readings holds the true value just above the leas
 
   expect not answers.any(answer => answer.misses(20.0))
   expect stays_ready_from(answers, 50s)
+}
+
+test "at any scale of time, value and bounds, an estimate is finite and in order" (seed: u64) {
+  set_time_limit(120s)
+  var rng = random.new(seed)
+  size = any_scale(edit rng, -320, 98)
+  noise = size * any_scale(edit rng, -20, 0)
+  gap = 1 << rng.between(0, 54)
+  slowest = rng.between(1, 60)
+  greatest = rng.between(0, slowest - 1)
+  least = max(greatest - rng.between(0, 3), 0)
+  var predictor = Predictor.new(Settings {
+    tolerance: any_scale(edit rng, -99, 99),
+    resolution: if rng.chance(0.5) { 0.0 } else { any_scale(edit rng, -320, 99) },
+    slowest: 1us * (1 << slowest),
+    second_stage: Bounds { least: 1us * (1 << least), greatest: 1us * (1 << greatest) },
+  })
+
+  var at = -1us * (1 << 60)
+  for step in 0..20 {
+    at += 1us * if rng.chance(0.1) { 1 << rng.between(0, 55) } else { gap }
+    on_curve = decay(size, 0.0, 5.0, F64(step)) + noise * rng.normal()
+    answer =
+      Answer.after(edit predictor, at, if rng.chance(0.03) { -largest_value } else { on_curve })
+    expect answer.stages.all(stage => stage.size.is_finite() and stage.time_constant >= 0s)
+    expect answer.is_finite_and_in_order()
+  }
 }
 
 fn dot(a: [F64], b: [F64]) -> F64 { List.filled_by(a.size, i => a[i] * b[i]).sum() }

@@ -1,9 +1,7 @@
 // Probes that settle in two stages, read twice a second for five minutes and rounded to 0.01.
 import random
 import settling { Predictor, Settings }
-import ./answers {
-  answers_to, as_of, feed, follow, is_about, never_restarts_or_misses, stays_ready_from,
-}
+import ./answers { as_of, feed, follow, is_about, never_restarts_or_misses, stays_ready_from }
 import ./series { each_second, lagging, left, staged, thermometer }
 
 fn creeping(t: F64) -> F64 { 37.0 - 12.5 * left(t, 2.0) - 0.5 * left(t, 60.0) }
@@ -59,26 +57,12 @@ test "a probe that overshoots isn't close until it has come back" {
     and is_about(second, 40.0, -2.0)
 }
 
-test "with `second_stage`, an exactly level series has a limit from its sixth reading" {
-  answers =
-    answers_to(List.filled(6, 21.5), Settings { ..staged(), resolution: 0.0 }, 297.5s, 500ms)
-  expect answers[..5].all(answer => answer.has_no_limit())
-  expect answers[5].prediction is :tentative(estimate) and estimate.value == 21.5
-}
-
 test "`second_stage` outlives a call to restart" {
   var predictor = Predictor.new(staged())
   _ = predictor.add(1h, 5.0)
   predictor.restart()
   _ = feed(edit predictor, each_second(60, t => lagging(t).round_to(2)))
   expect predictor.stages().size == 2
-}
-
-test "a first stage and then a drift is never ready, and has no limit once the drift shows" {
-  drift = each(0.02, -0.02, 0.3)
-  answers = follow(staged(), 500ms, 300s, t => 35.0 - 11.0 * left(t, 3.0) + drift * t)
-  expect answers.all(answer => not answer.is_ready())
-  expect answers[40..].all(answer => answer.has_no_limit() and answer.stages == [])
 }
 
 // It accelerates until 14.4 s.
@@ -99,14 +83,6 @@ test "a sheathed probe has no limit while it accelerates, even if fine readings 
     value = direction * sheathed(at.float_seconds()) + 2e-4 * rng.normal()
     expect predictor.add(at, value) is :no_visible_limit
   }
-}
-
-test "a straight or accelerating series has no limit, though two stages could follow it" {
-  settings = each(staged(), staged(5s, 10m))
-  is_straight = each(true, false)
-  answers =
-    follow(settings, 500ms, 300s, t => 20.0 + if is_straight { 0.05 * t } else { 0.002 * t * t })
-  expect answers.all(answer => answer.has_no_limit() and answer.stages == [])
 }
 
 // On its way back, a straight line follows it more closely than any curve of one stage does.

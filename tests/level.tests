@@ -1,11 +1,49 @@
 // A level series gets a limit in the end, so a slope that the readings can't tell from level gets
-// one too. These tests say how faint it has to be, and that the answer is withdrawn once it shows.
-// They lower `slowest`, since that's what lets a level series be believed within a few readings.
+// one too. These tests say when, how faint it has to be, and that it's withdrawn once the slope
+// shows.
 import random
 import settling { Predictor, Settings }
 import ./answers { answers_to }
-import ./series { any_sign, each_second, gentle_shapes, measured, rounded, spread, thermometer }
+import ./series {
+  any_sign, each_second, gentle_shapes, measured, rounded, spread, staged, thermometer, unrounded,
+}
 
+test "a level series is ready once it has been level for long enough" {
+  values = measured(List.filled(120, 21.5), 1, noise: each(0.0, 0.02))
+  answers = answers_to(values, Settings { ..thermometer, slowest: 2m })
+  expect answers[8].has_no_limit()
+  expect answers[119].prediction is :ready(estimate)
+    and estimate.value.is_near(21.5, 0.02)
+    and estimate.time_left == 0s
+}
+
+test "an exactly level series has a limit from its fourth reading" {
+  answers = answers_to(List.filled(4, 21.5), unrounded)
+  expect answers[..3].all(answer => answer.has_no_limit())
+  expect answers[3].prediction is :tentative(estimate) and estimate.value == 21.5
+}
+
+test "with `second_stage`, an exactly level series has a limit from its sixth reading" {
+  answers =
+    answers_to(List.filled(6, 21.5), Settings { ..staged(), resolution: 0.0 }, 297.5s, 500ms)
+  expect answers[..5].all(answer => answer.has_no_limit())
+  expect answers[5].prediction is :tentative(estimate) and estimate.value == 21.5
+}
+
+test "with `second_stage`, a level series is believed in the end, even after a jump" {
+  values = measured([each(21.5, 5.0)] + List.filled(250, 21.5), 1, noise: each(0.0, 0.02))
+  answers = answers_to(values, Settings { ..staged(), slowest: 2m })
+  expect answers[..20].all(answer => answer.has_no_limit())
+  expect answers[250].is_ready_near(21.5, 0.02)
+}
+
+test "by default, a thermometer that's level from the start is believed after about ten minutes" {
+  answers = answers_to(List.filled(660, 20.0))
+  expect answers[..600].all(answer => answer.has_no_limit())
+  expect answers[659].is_ready()
+}
+
+// A lower `slowest` lets a level series be believed within a few readings.
 const hasty = Settings { ..thermometer, slowest: 2m }
 
 fn shown(count: Int, height: fn(F64) -> F64) -> List<F64> {
