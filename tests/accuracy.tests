@@ -1,3 +1,4 @@
+// How well the value and the range match a curve of one stage.
 import random
 import settling { Predictor, Settings, largest_value }
 import ./answers { Answer, answers_to, feed }

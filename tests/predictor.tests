@@ -1,3 +1,4 @@
+// When an answer is ready, which readings are refused, and what `restart` does.
 import random
 import settling { Predictor, Settings }
 import ./answers { answers_to, feed }

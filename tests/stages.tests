@@ -1,3 +1,4 @@
+// What `stages` returns for a curve of one stage.
 import settling { Predictor }
 import ./answers { feed, is_about }
 import ./series { decay, each_second, measured, thermometer, warming }

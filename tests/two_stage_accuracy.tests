@@ -1,3 +1,4 @@
+// How well the value and the range match a curve of two stages.
 import random
 import settling { Bounds, Predictor, Settings, largest_value }
 import ./answers { Answer, follow, stays_ready_from }

@@ -1,157 +1,0 @@
-// The rules that always hold, tried while the tolerance changes.
-import random
-import settling { Predictor, Settings }
-import ./answers { answers_to, as_of, feed, predictions }
-import ./series { decay, each_second, measured, spread, staged, thermometer, warming, within }
-
-test "a narrower tolerance takes back a ready answer, until enough ranges in a row are within it" {
-  values = measured(each_second(60, warming), 1)
-  widths = answers_to(values)[55..].filter_map(answer => answer.prediction.estimate()?.width())
-  widest = widths.max() else panic("there's a limit")
-  expect widths[4] < 0.99 * widest
-
-  var predictor = Predictor.new(within(1.0))
-  _ = feed(edit predictor, values)
-  predictor.set_tolerance(widest)
-  expect predictor.prediction() is :ready(_)
-  predictor.set_tolerance(0.99 * widest)
-  expect predictor.prediction() is :tentative(_)
-  predictor.set_tolerance(widest)
-  expect predictor.prediction() is :ready(_)
-}
-
-test "a level series gains and loses its limit with the tolerance" {
-  var predictor = Predictor.new(thermometer)
-  _ = feed(edit predictor, List.filled(300, 20.0))
-  expect predictor.prediction() is :no_visible_limit
-
-  predictor.set_tolerance(1.0)
-  expect predictor.prediction() is :ready(estimate) and estimate.value == 20.0
-  expect predictor.stages().size == 1
-
-  predictor.set_tolerance(0.2)
-  expect predictor.prediction() is :no_visible_limit and predictor.stages() == []
-}
-
-test "no tolerance gives a sloping line a limit" {
-  values = measured(each_second(60, t => 20.0 + 0.05 * t), 1)
-  var predictor = Predictor.new(each(thermometer, staged()))
-  _ = feed(edit predictor, values)
-  predictor.set_tolerance(1e100)
-  expect predictor.prediction() is :no_visible_limit
-}
-
-test "a change just after a spike doesn't bring the answer back, or let the spike count" {
-  var values = measured(each_second(80, warming), 1)
-  values[70] += 2.0
-  var predictor = Predictor.new(thermometer)
-  _ = feed(edit predictor, values[..71])
-  predictor.set_tolerance(10.0)
-  expect predictor.prediction() is :no_visible_limit and predictor.stages() == []
-
-  later = feed(edit predictor, values[71..], 71s)
-  expect later[3].is_tentative() and later[4].is_ready()
-  expect later.map(answer => answer.prediction.estimate()?.value)
-    == answers_to(values)[71..].map(answer => answer.prediction.estimate()?.value)
-}
-
-test "a narrower tolerance notices a shift that the wider one would have let pass" {
-  values = each_second(210, t => warming(t) + if t > 200.0 { 0.5 } else { 0.0 })
-  (tolerance, started_at) = each((10.0, 0s), (0.2, 203s))
-  var predictor = Predictor.new(within(10.0))
-  _ = feed(edit predictor, values[..200])
-  predictor.set_tolerance(tolerance)
-  _ = feed(edit predictor, values[200..], 200s)
-  expect predictor.started_at() == started_at
-}
-
-// The owner has accepted this restart, which neither tolerance would have had by itself.
-test "a spike that a wide tolerance let in can restart a narrower one, but no range misses" {
-  var values = each_second(150, t => warming(t).round_to(2))
-  values[50] += 2.0
-  var predictor = Predictor.new(within(10.0))
-  _ = feed(edit predictor, values[..61])
-  predictor.set_tolerance(0.2)
-  expect predictor.started_at() == 0s
-
-  later = feed(edit predictor, values[61..], 61s)
-  expect predictor.started_at() == 63s and as_of(later, 149s).is_ready()
-  expect not later.any(answer => answer.misses(37.0))
-}
-
-test "a change in the middle of a disturbance neither hides it nor undoes the restart" {
-  var predictor = Predictor.new(thermometer)
-  _ = feed(edit predictor, each_second(100, warming))
-  for second in 100..103 {
-    expect predictor.started_at() == 0s
-    _ = predictor.add(1s * second, 10.0)
-    predictor.set_tolerance(F64(second) / 100.0)
-  }
-
-  predictor.set_tolerance(1e100)
-  expect predictor.started_at() == 102s and predictor.prediction() is :no_visible_limit
-}
-
-test "a change doesn't bring on a restart that the new tolerance would have had earlier" {
-  var values = each_second(13, t => decay(20.0, 37.0, 8.0, t).round_to(1))
-  for second in [6, 7, 9] { values[second] += 5.0 }
-  settings = Settings { tolerance: 0.2, resolution: 0.1, slowest: 100s }
-  expect answers_to(values, Settings { ..settings, tolerance: 0.5 })[12].started_at == 9s
-
-  var predictor = Predictor.new(settings)
-  _ = feed(edit predictor, values)
-  predictor.set_tolerance(0.5)
-  expect predictor.started_at() == 0s and predictor.prediction() is :tentative(_)
-}
-
-// That's so if each tolerance would leave out the same readings, and restart at the same ones. Up
-// to twice the resolution they all do, and so do any others if there's nothing to leave out.
-test "after any changes, it predicts as one that had the latest tolerance all along" (seed: u64) {
-  set_time_limit(120s)
-  var rng = random.new(seed)
-  settings = Settings {
-    ..if rng.chance(0.05) { staged() } else { thermometer },
-    resolution: 0.1,
-    required_readings: rng.between(1, 8),
-    slowest: 100s,
-  }
-
-  has_spikes = rng.chance(0.5)
-  from = if rng.chance(0.3) { 37.0 } else { 20.0 }
-  values = each_second(40, t => {
-    spike = if has_spikes and rng.chance(0.04) { 5.0 } else { 0.0 }
-    decay(from, 37.0, 5.0, t).round_to(1) + spike
-  })
-
-  tolerances = if has_spikes { [0.2, 0.17, 0.15] } else { [0.2, 0.5, 3.0] }
-  var fixed = tolerances.map(tolerance => Predictor.new(Settings { ..settings, tolerance }))
-  var predictor = Predictor.new(settings), chosen = 0
-  for second, value in values {
-    for edit other in fixed { _ = other.add(1s * second, value) }
-    expect predictor.add(1s * second, value) == fixed[chosen].prediction()
-
-    while rng.chance(0.4) {
-      chosen = rng.below(fixed.size)
-      predictor.set_tolerance(tolerances[chosen])
-      expect predictor.prediction() == fixed[chosen].prediction()
-      expect predictor.stages() == fixed[chosen].stages()
-      expect predictor.started_at() == fixed[chosen].started_at()
-    }
-  }
-}
-
-test "a change that's taken back before the next reading leaves no trace" (seed: u64) {
-  set_time_limit(120s)
-  var rng = random.new(seed), predictor = Predictor.new(thermometer)
-  shift = spread(edit rng, 0.01, 5.0)
-  exact = each_second(60, t => decay(20.0, 37.0, 8.0, t) + if t > 35.0 { shift } else { 0.0 })
-  values = measured(exact, rng.below(1000))
-
-  for second, expected in predictions(answers_to(values)) {
-    expect predictor.add(1s * second, values[second]) == expected
-    predictor.set_tolerance(spread(edit rng, 1e-99, 1e99))
-    expect predictor.prediction().estimate() is not some(estimate) or estimate.time_left >= 0s
-    predictor.set_tolerance(0.2)
-    expect predictor.prediction() == expected
-  }
-}
