@@ -1,7 +1,7 @@
 // A probe that's moved to another bath partway through a run.
 import random
 import settling { Predictor, Settings }
-import ./answers { Answer, answers_to, as_of, feed, follow, since }
+import ./answers { Answer, answers_to, as_of, feed, follow, predictions, since }
 import ./series {
   any_sign, decay, each_second, lagging, left, measured, moved, rounded, spread, staged,
   thermometer, warming, within,
@@ -49,7 +49,7 @@ test "after a disturbance it behaves as a new predictor does" {
   answers = feed(edit predictor, values)
 
   start = predictor.started_at()?.seconds() else panic("it has readings")
-  expect start > 100 and since(answers, 1s * start) == answers_to(values[start..], from: 1s * start)
+  expect start > 100 and predictions(answers[start..]) == predictions(answers_to(values[start..]))
 }
 
 test "the readings may begin before the probe is dipped" {
@@ -117,7 +117,7 @@ test "a coarse probe that's moved early is only ready with a range that holds it
 test "a probe that isn't quite one decay still gets its answer" {
   answers = follow(within(0.5), 500ms, 600s, t => warming(t) - 0.05 * left(t, 100.0))
   expect answers.all(answer => answer.started_at == 0s)
-  expect since(answers, 40s).all(answer => { answer.is_ready_near(37.0, 0.1) })
+  expect since(answers, 40s).all(answer => answer.is_ready_near(37.0, 0.1))
 }
 
 test "a probe that's exactly one decay isn't kept waiting" {

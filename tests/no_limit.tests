@@ -29,7 +29,7 @@ test "a straight or accelerating series has no limit, though two stages could fo
   expect answers.all(answer => answer.has_no_limit() and answer.stages == [])
 }
 
-test "with `second_stage`, a noisy straight or accelerating series has no limit, even with a spike" {
+test "with `second_stage`, a noisy line or accelerating series with a spike has no limit" {
   set_time_limit(120s)
   shape = each(gentle_shapes + [Shape.bend])
   slope = each(0.002, -0.1)
