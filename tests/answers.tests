@@ -76,6 +76,13 @@ pub fn Answer.is_finite_and_in_order(self) -> Bool {
   estimate.width().is_finite() and not @misses(estimate.value) and estimate.time_left >= 0s
 }
 
+// Whether the range has these ends, to two decimal places.
+pub fn has_range(prediction: Prediction, low: F64, high: F64) -> Bool {
+  prediction.estimate() is some(estimate)
+    and estimate.low.round_to(2) == low
+    and estimate.high.round_to(2) == high
+}
+
 pub fn as_of(answers: [Answer], at: Duration) -> Answer {
   answers.first_where(answer => answer.at == at) else panic("there's a reading at that time")
 }
@@ -94,6 +101,11 @@ pub fn first_ready(answers: [Answer]) -> Duration? {
 
 pub fn stays_ready_from(answers: [Answer], at: Duration) -> Bool {
   as_of(answers, at).is_ready() and since(answers, at).all(answer => answer.is_ready())
+}
+
+// Returns the times of the readings that caused a restart.
+pub fn restarts(answers: [Answer]) -> List<Duration> {
+  answers[1..].filter(answer => answer.started_at == answer.at).map(answer => answer.at)
 }
 
 pub fn never_restarts_or_misses(answers: [Answer], value: F64) -> Bool {

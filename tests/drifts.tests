@@ -2,7 +2,7 @@
 import random
 import settling { Predictor, Settings }
 import ./answers { feed, follow, since, stays_ready_from }
-import ./series { any_sign, each_second, left, rounded, spread, staged }
+import ./series { any_sign, each_second, left, rounded, small_second_stage, spread, staged }
 
 const staged_in_tenths = Settings { ..staged(), resolution: 0.1 }
 
@@ -21,8 +21,7 @@ test "with `second_stage`, a probe that has settled stays ready, and keeps both 
 }
 
 test "a probe with a small second stage keeps its answer once it has settled" {
-  answers =
-    follow(staged_in_tenths, 2s, 1600s, t => 37.06 - 11.0 * left(t, 5.0) - 0.3 * left(t, 60.0))
+  answers = follow(staged_in_tenths, 2s, 1600s, small_second_stage)
   expect since(answers, 600s).all(answer => answer.is_ready() and not answer.misses(37.06))
 }
 

@@ -2,7 +2,7 @@
 // does. It has to be told from a curve that really is that fast.
 import random
 import settling { Predictor, Settings }
-import ./answers { answers_to, feed, follow, stays_ready_from }
+import ./answers { answers_to, feed, follow, restarts, stays_ready_from }
 import ./series {
   any_sign, decay, each_second, left, measured, rounded, spread, staged, thermometer, unrounded,
   warming, within,
@@ -65,10 +65,11 @@ fn slow_after_a_jump(t: F64) -> F64 {
   37.0 - 17.0 * left(t, 600.0) - if t < 0.25 { 0.5 } else { 0.0 }
 }
 
-test "a slow curve that begins with a jump is only ready near its final value" {
+test "a slow curve that begins with a jump restarts once, and is only ready near its final value" {
   answers = follow(within(0.5), 100ms, 600s, slow_after_a_jump)
   expect not answers.any(answer => answer.is_ready() and answer.misses(37.0))
   expect stays_ready_from(answers, 450s)
+  expect restarts(answers) == [1.8s]
 }
 
 test "a noisy slow curve that begins with a jump isn't ready early" {
@@ -79,12 +80,13 @@ test "a noisy slow curve that begins with a jump isn't ready early" {
   }
 }
 
-test "a line that begins with a jump never shows a limit" {
+test "a line that begins with a jump restarts once, and never shows a limit" {
   answers = follow(Settings { tolerance: 0.5, resolution: 0.1 }, 1s, 900s, t => {
     20.0 + 0.003 * t - if t < 3.0 { 1.0 } else { 0.0 }
   })
 
   expect answers.all(answer => answer.has_no_limit())
+  expect restarts(answers) == [19s]
 }
 
 // The seeds are fixed, since any noise is bound to mislead the fits once in a while.

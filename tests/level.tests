@@ -2,8 +2,8 @@
 // one too. These tests say when, how faint it has to be, and that it's withdrawn once the slope
 // shows.
 import random
-import settling { Predictor, Settings }
-import ./answers { answers_to }
+import settling { Estimate, Predictor, Settings }
+import ./answers { answers_to, first_ready }
 import ./series {
   any_sign, each_second, gentle_shapes, measured, rounded, spread, staged, thermometer, unrounded,
 }
@@ -21,6 +21,13 @@ test "an exactly level series has a limit from its fourth reading" {
   answers = answers_to(List.filled(4, 21.5), unrounded)
   expect answers[..3].all(answer => answer.has_no_limit())
   expect answers[3].prediction is :tentative(estimate) and estimate.value == 21.5
+}
+
+test "an exactly level series is ready at its eighth reading, with a range of no width" {
+  answers = answers_to(List.filled(8, 20.0), unrounded)
+  expect first_ready(answers) == 7s
+  expect answers[7].prediction
+    == :ready(Estimate { value: 20.0, low: 20.0, high: 20.0, time_left: 0s })
 }
 
 test "with `second_stage`, an exactly level series has a limit from its sixth reading" {

@@ -1,7 +1,9 @@
 // A probe that's moved to another bath partway through a run.
 import random
 import settling { Predictor, Settings }
-import ./answers { Answer, answers_to, as_of, feed, follow, predictions, since }
+import ./answers {
+  Answer, answers_to, as_of, feed, first_ready, follow, has_range, predictions, restarts, since,
+}
 import ./series {
   any_sign, decay, each_second, lagging, left, measured, moved, rounded, spread, staged,
   thermometer, warming, within,
@@ -99,11 +101,21 @@ test "with `second_stage`, a moved probe always restarts, and no ready answer is
 
 // A probe that's moved gently, early in its approach, may cause no restart. Its readings then
 // follow no one decay, and the best one can end far from either bath.
+fn moved_early(t: F64) -> F64 { moved(x => decay(32.0, 37.0, 60.0, x), 9.0, 36.0, t) }
+
 test "a probe that's moved early is only ready with a range that holds its new value" {
-  answers =
-    follow(within(0.5), 100ms, 300s, t => moved(x => decay(32.0, 37.0, 60.0, x), 9.0, 36.0, t))
+  answers = follow(within(0.5), 100ms, 300s, moved_early)
   expect not answers.any(answer => answer.is_ready() and answer.misses(36.0))
   expect as_of(answers, 300s).is_ready()
+}
+
+test "a probe that's moved early and gently gets a wide range for a while, and no restart" {
+  answers = follow(within(0.5), 100ms, 300s, moved_early)
+  expect restarts(answers) == [] and first_ready(answers) == 159.5s
+
+  prediction = as_of(answers, 18.1s).prediction
+  expect prediction is :tentative(estimate) and estimate.value.round_to(2) == 34.14
+  expect has_range(prediction, 27.95, 40.39)
 }
 
 test "a coarse probe that's moved early is only ready with a range that holds its new value" {

@@ -1,8 +1,8 @@
 // When an answer is ready, which readings are refused, and what `restart` does.
 import random
 import settling { Predictor, Settings }
-import ./answers { answers_to, feed }
-import ./series { decay, each_second, measured, thermometer, warming }
+import ./answers { answers_to, feed, first_ready, stays_ready_from }
+import ./series { decay, each_second, measured, rounded, thermometer, warming }
 
 test "the answer is ready long before the reading gets there" {
   (from, to) = each((20.0, 37.0), (90.0, -5.0), (1e9, 1e9 + 10.0))
@@ -56,6 +56,23 @@ test "a bad reading is refused, and changes nothing" {
   expect predictor.add(29s, 30.0) fails :out_of_order
   expect predictor.add(3s, 30.0) fails :out_of_order
   expect feed(edit predictor, values[30..], 30s) == answers_to(values)[30..]
+}
+
+test "a bad reading just after a spike is refused, and changes nothing" {
+  var values = each_second(121, t => rounded(warming(t), 0.01))
+  values[60] = 85.0
+  var predictor = Predictor.new(thermometer)
+  expect feed(edit predictor, values[..=60])[60].has_no_limit()
+
+  // The spike was left out of the fits, but its time still counts. A bad value is reported first.
+  expect predictor.add(60s, 34.7) fails :out_of_order
+  expect predictor.add(59.5s, 34.66) fails :out_of_order
+  expect predictor.add(10s, F64.nan()) fails :not_finite
+  expect predictor.add(10s, 2e100) fails :too_large
+
+  later = feed(edit predictor, values[61..], 61s)
+  expect later == answers_to(values)[61..]
+  expect first_ready(later) == 65s and stays_ready_from(later, 65s)
 }
 
 test "after a restart it behaves as a new predictor does" {

@@ -31,6 +31,9 @@ pub fn warming(t: F64) -> F64 { decay(20.0, 37.0, 30.0, t) }
 // A probe with two stages, which is itself only close from 92.1 s on.
 pub fn lagging(t: F64) -> F64 { 37.0 - 11.0 * left(t, 3.0) - 2.0 * left(t, 40.0) }
 
+// A probe whose second stage is easily taken for a drift.
+pub fn small_second_stage(t: F64) -> F64 { 37.06 - 11.0 * left(t, 5.0) - 0.3 * left(t, 60.0) }
+
 // A probe that's heading toward 37 is moved. It then heads from where it was toward `to`, along a
 // curve of the same shape.
 pub fn moved(probe: fn(F64) -> F64, moved_at: F64, to: F64, t: F64) -> F64 {

@@ -3,7 +3,8 @@
 import random
 import settling { Predictor, Settings }
 import ./answers {
-  answers_to, as_of, feed, follow, is_about, never_restarts_or_misses, since, stays_ready_from,
+  answers_to, as_of, feed, follow, is_about, never_restarts_or_misses, restarts, since,
+  stays_ready_from,
 }
 import ./series {
   any_sign, each_second, lagging, left, measured, rounded, spread, staged, thermometer, warming,
@@ -125,4 +126,19 @@ test "with `second_stage`, a lone spike is left out, whichever stage it comes in
   expect never_restarts_or_misses(answers, 37.0) and stays_ready_from(answers, 103s)
   expect as_of(answers, 1s * spike_at.to_int_clamped()).has_no_limit()
   expect as_of(answers, 300s).stages is [_, second] and is_about(second, 40.0, 2.0)
+}
+
+// The dropout's third reading begins a run, where it would pass for a fast first stage.
+test "with `second_stage`, calling restart after a dropout leaves a run whose ranges all hold" {
+  values = each_second(401, t => {
+    if 30.0 <= t <= 32.0 { return 0.0 }
+    rounded(37.0 - 11.0 * left(t, 10.0) - 2.0 * left(t, 60.0), 0.01)
+  })
+
+  var predictor = Predictor.new(staged())
+  expect restarts(feed(edit predictor, values[..=32])) == [32s]
+
+  predictor.restart()
+  later = feed(edit predictor, values[33..], 33s)
+  expect never_restarts_or_misses(later, 37.0) and stays_ready_from(later, 144s)
 }

@@ -3,9 +3,12 @@ import random
 import settling { Estimate, Predictor, Settings }
 import sim
 import tasks
-import ./answers { answers_to, as_of, feed, first_ready, predictions, since, stays_ready_from }
+import ./answers {
+  answers_to, as_of, feed, first_ready, has_range, predictions, restarts, since, stays_ready_from,
+}
 import ./series {
-  decay, each_second, lagging, measured, moved, spread, staged, thermometer, warming, within,
+  decay, each_second, lagging, measured, moved, rounded, small_second_stage, spread, staged,
+  thermometer, warming, within,
 }
 
 // These last five minutes, and are rounded to 0.01.
@@ -172,6 +175,21 @@ test "a level series gains and loses its limit with the tolerance" {
   expect predictor.prediction() is :no_visible_limit and predictor.stages() == []
 }
 
+test "a drift that may pass for settled gains and loses its limit with the tolerance" {
+  values = List.filled_by(191, index => rounded(small_second_stage(2.0 * F64(index)), 0.1))
+  var predictor = Predictor.new(Settings { ..staged(), resolution: 0.1 })
+  expect as_of(feed(edit predictor, values, gap: 2s), 380s).has_no_limit()
+
+  predictor.set_tolerance(5.0)
+  expect predictor.prediction() is :ready(estimate) and estimate.value.round_to(2) == 37.08
+  expect has_range(predictor.prediction(), 37.02, 39.29) and predictor.stages().size == 2
+
+  for tolerance in [2.0, 0.2] {
+    predictor.set_tolerance(tolerance)
+    expect predictor.prediction() is :no_visible_limit and predictor.stages() == []
+  }
+}
+
 test "no tolerance gives a sloping line a limit" {
   values = measured(each_second(60, t => 20.0 + 0.05 * t), 1)
   var predictor = Predictor.new(each(thermometer, staged()))
@@ -216,6 +234,20 @@ test "a spike that a wide tolerance let in can restart a narrower one, but no ra
   later = feed(edit predictor, values[61..], 61s)
   expect predictor.started_at() == 63s and as_of(later, 149s).is_ready()
   expect not later.any(answer => answer.misses(37.0))
+}
+
+// The owner has accepted this wrong answer, which README.md gives as a limit.
+test "a narrower tolerance just after a move is ready with the old value, until the next reading" {
+  values = each_second(401, t => rounded(moved(warming, 200.0, 40.0, t), 0.01))
+  var predictor = Predictor.new(within(10.0))
+  _ = feed(edit predictor, values[..=203])
+  predictor.set_tolerance(0.5)
+  expect predictor.prediction() is :ready(estimate) and estimate.value.round_to(2) == 37.01
+  expect has_range(predictor.prediction(), 36.94, 37.07)
+
+  later = feed(edit predictor, values[204..], 204s)
+  expect as_of(later, 204s).has_no_limit() and restarts(later) == [206s]
+  expect as_of(later, 400s).is_ready() and not as_of(later, 400s).misses(40.0)
 }
 
 test "a change in the middle of a disturbance neither hides it nor undoes the restart" {
