@@ -2,25 +2,14 @@
 
 import ./bank { Solution }
 import ./curve { Curve, to_duration }
+import ./error_bounds { ErrorBounds, standard_errors }
 import ./fit { Fit, curve_parameters }
-import ./history { History, RuledOut }
+import ./history { History }
 import ./misfit
-
-// A fit is plausible if it's within this many standard errors of the best. That's more than one
-// look would need, since the fits are looked at after every reading.
-const standard_errors = 4.0
 
 // A line with a jump only has to beat every curve by this many to hold an answer back. That's
 // undone if later readings favor a curve, so it takes less than a restart does.
 const doubtful_standard_errors = 2.0
-
-// A fit is also plausible if it's within this many sways of the best, so that no one reading can
-// rule it out. One would do for a spike alone, and the rest is for the noise that comes with it.
-const sways_allowed = 3.0
-
-// However smooth the residuals are, they count as this many independent ones. Without a floor, a
-// trivial flaw in the curve's shape would hold back the answer long after the reading had settled.
-const least_freedom = 6.0
 
 // A curve has settled after this many time constants, with under 1% of the way to go.
 const time_constants_to_settle = 5.0
@@ -84,19 +73,12 @@ pub fn Consensus.of(
   origin: F64,
   resolution: F64,
 ) -> Consensus? {
-  if solution.reading_count <= solution.parameter_count() { return none }
-
+  bounds = try ErrorBounds.of(solution, history.sway, resolution)
   best = solution.best_curve()
-  by_noise = curve_noise_bound(solution, history)
-  by_rounding = rounding_bound(solution, resolution)
-  max_error = max(by_noise, by_rounding)
-
-  // The bound on rounding grows with every reading, but that can't excuse a fit which earlier
-  // readings ruled out. Only the bound on noise can bring one back, in case they were misleading.
-  (slow, max_straight_error) = match history.slow_limit {
-    some(limit) => (min(limit, solution.slow_edge(by_noise)), by_noise)
-    none => (solution.slow_edge(max_error), max_error)
-  }
+  max_error = bounds.max_error()
+  max_straight_error = bounds.max_error(was_ruled_out: history.slow_limit is not none)
+  edge = solution.slow_edge(max_straight_error)
+  slow = min(history.slow_limit else edge, edge)
 
   // Two stages can follow an accelerating series so well that a straight line isn't plausible.
   may_be_accelerating = solution.pairs is not none and not history.ruled_out.acceleration
@@ -105,7 +87,7 @@ pub fn Consensus.of(
   // While a straight line is plausible, the range already reaches as far as the slowest curve goes.
   allowance = if may_be_straight { 0.0 } else { misfit.allowance(solution, resolution) }
 
-  has_one_stage = may_have_one_stage(solution, history, resolution)
+  has_one_stage = may_have_one_stage(solution, history, bounds)
   fits = if has_one_stage { solution.fits_within(max_error, slow) } else { List<Fit>() }
   var candidates = fits.map(fit => Candidate.of(Curve { fit }, best, max_error, origin, allowance))
   if solution.pairs is some(pairs) {
@@ -116,70 +98,35 @@ pub fn Consensus.of(
   // The noise is judged from the closest fit. A straight line that fits badly would overstate it,
   // and a series that has plainly moved could then pass for level.
   closest = solution.closest().fit
-  is_level_with_noise =
-    solution.level_error <= noise_bound(solution, history, closest, freedom(solution))
-  is_level_with_rounding = solution.level_error <= by_rounding and not history.may_be_moving
+  is_level_with_noise = solution.level_error <= bounds.by_noise(closest, bounds.freedom)
+  is_level_with_rounding = solution.level_error <= bounds.by_rounding and not history.may_be_moving
 
   // A jump is a matter of single readings, so residuals that drift together don't widen its bound.
   // It's one of the curves of one stage, and is judged among those.
   one_stage_freedom = F64(solution.reading_count - curve_parameters)
-  max_jump_error =
-    noise_bound(solution, history, solution.best, one_stage_freedom) + resolution * resolution
+  max_jump_error = bounds.by_noise(solution.best, one_stage_freedom) + resolution * resolution
   jumps_at_once = has_one_stage and solution.fastest().error <= max_jump_error
   Consensus {
     candidates,
     may_be_straight,
     is_sloping: not is_level_with_noise and not is_level_with_rounding,
-    drift: plausible_drift(solution, history, origin, resolution),
+    drift: plausible_drift(solution, history, origin, bounds),
     may_be_a_jump: not may_be_straight
-      and (jumps_at_once or is_beaten_by_a_jump(solution, resolution, doubtful_standard_errors)),
+      and (jumps_at_once or is_beaten_by_a_jump(solution, bounds, doubtful_standard_errors)),
     is_only_a_jump: not may_be_straight
-      and (jumps_at_once or is_beaten_by_a_jump(solution, resolution, standard_errors)),
+      and (jumps_at_once or is_beaten_by_a_jump(solution, bounds, standard_errors)),
   }
 }
 
 // Whether a straight line with a jump in it follows the readings more closely than any curve, by
 // this many standard errors, and by more than rounding explains.
-fn is_beaten_by_a_jump(solution: Solution, resolution: F64, errors: F64) -> Bool {
-  by_noise = error_within(solution, solution.jumping_line_error, errors, freedom(solution))
-  solution.best_curve().error() > max(by_noise, rounding_bound(solution, resolution))
+fn is_beaten_by_a_jump(solution: Solution, bounds: ErrorBounds, errors: F64) -> Bool {
+  by_noise = bounds.error_within(solution.jumping_line_error, errors, bounds.freedom)
+  solution.best_curve().error() > bounds.or_rounding(by_noise)
 }
 
-// If these readings rule out a straight line, returns the slowest plausible fit's position.
-pub fn slowest_plausible(solution: Solution, history: History, resolution: F64) -> F64? {
-  if solution.reading_count <= solution.parameter_count() { return none }
-
-  max_error = plausible_bound(solution, history, resolution)
-  if solution.straight_error() > max_error { solution.slow_edge(max_error) } else { none }
-}
-
-pub fn ruled_out(solution: Solution, history: History, resolution: F64) -> RuledOut {
-  pairs = solution.pairs else return RuledOut {}
-  if solution.reading_count <= solution.parameter_count() { return RuledOut {} }
-
-  max_error = plausible_bound(solution, history, resolution)
-
-  // No decay of one stage follows a straight or accelerating series more closely than a line does.
-  // So if one does, by more than noise or rounding explains, the series has slowed at some time.
-  by_noise = curve_noise_bound(solution, history) - solution.best_curve().error()
-  lead = solution.line.error - solution.best.error
-  RuledOut {
-    one_stage: solution.best.error > max_error,
-    drift: pairs.drift.error() > max_error,
-    acceleration: lead > max(by_noise, rounding_bound(solution, resolution)),
-  }
-}
-
-// As with a slow fit, only the bound on noise can bring back a shape that has been ruled out.
-fn shape_bound(solution: Solution, history: History, resolution: F64, was_ruled_out: Bool) -> F64 {
-  if was_ruled_out { return curve_noise_bound(solution, history) }
-  plausible_bound(solution, history, resolution)
-}
-
-pub fn may_have_one_stage(solution: Solution, history: History, resolution: F64) -> Bool {
-  solution.pairs is none
-    or solution.best.error
-      <= shape_bound(solution, history, resolution, history.ruled_out.one_stage)
+pub fn may_have_one_stage(solution: Solution, history: History, bounds: ErrorBounds) -> Bool {
+  solution.pairs is none or solution.best.error <= bounds.max_error(history.ruled_out.one_stage)
 }
 
 // A first stage and then a steady drift, which the readings may show.
@@ -191,11 +138,14 @@ data Drift {
 }
 
 // Returns the best drift if it's plausible, and its first stage alone isn't.
-fn plausible_drift(solution: Solution, history: History, origin: F64, resolution: F64) -> Drift? {
+fn plausible_drift(
+  solution: Solution,
+  history: History,
+  origin: F64,
+  bounds: ErrorBounds,
+) -> Drift? {
   drift = try solution.pairs?.drift
-  if drift.error() > shape_bound(solution, history, resolution, history.ruled_out.drift) {
-    return none
-  }
+  if drift.error() > bounds.max_error(history.ruled_out.drift) { return none }
 
   // The noise is judged from the closer fit, since curves that can't follow a drift overstate it.
   // But long after a small second stage, a drift can be just plausible beside the best curve and
@@ -204,8 +154,7 @@ fn plausible_drift(solution: Solution, history: History, origin: F64, resolution
   best = solution.best_curve()
   is_over = solution.seconds > time_constants_to_settle * best.fit.time_constant
   fit = if is_over or drift.error() < best.error() { drift.fit } else { best.fit }
-  by_noise = noise_bound(solution, history, fit, independent_residuals(solution, fit))
-  max_error = max(by_noise, rounding_bound(solution, resolution))
+  max_error = bounds.or_rounding(bounds.by_noise(fit))
   if solution.best.error <= max_error { return none }
 
   Drift {
@@ -215,53 +164,12 @@ fn plausible_drift(solution: Solution, history: History, origin: F64, resolution
 }
 
 // Returns the best curve of one stage if that's plausible, and otherwise the best of two.
-pub fn simplest_curve(solution: Solution, history: History, resolution: F64) -> Curve {
-  if may_have_one_stage(solution, history, resolution) {
+pub fn simplest_curve(solution: Solution, history: History, bounds: ErrorBounds) -> Curve {
+  if may_have_one_stage(solution, history, bounds) {
     Curve { fit: solution.best }
   } else {
     solution.best_curve()
   }
-}
-
-fn freedom(solution: Solution) -> F64 { F64(solution.reading_count - solution.parameter_count()) }
-
-// Residuals that drift together, from a filtered sensor or a curve of the wrong shape, say less
-// than their number suggests. This discounts them by the Durbin-Watson statistic, which is 2 for
-// independent noise and falls toward 0 as they get smoother.
-fn independent_residuals(solution: Solution, fit: Fit) -> F64 {
-  all = freedom(solution)
-  if fit.error <= solution.error_blur() { return all }
-
-  durbin_watson = min(fit.roughness / fit.error, 2.0)
-  max(all * durbin_watson / (4.0 - durbin_watson), min(all, least_freedom))
-}
-
-// Returns the largest error that's within this many standard errors of `error`. The noise is only
-// known from the residuals, so the factor approximates Student's t distribution.
-fn error_within(solution: Solution, error: F64, errors: F64, residual_count: F64) -> F64 {
-  factor = (errors * errors / (residual_count - 0.5)).exp()
-  max(error, solution.error_blur()) * factor + solution.error_blur()
-}
-
-// Returns the largest error that's worse than this fit's by no more than noise would explain.
-fn noise_bound(solution: Solution, history: History, fit: Fit, residual_count: F64) -> F64 {
-  by_residuals = error_within(solution, fit.error, standard_errors, residual_count)
-  max(by_residuals, fit.error + sways_allowed * history.sway)
-}
-
-fn curve_noise_bound(solution: Solution, history: History) -> F64 {
-  best = solution.best_curve().fit
-  noise_bound(solution, history, best, independent_residuals(solution, best))
-}
-
-fn plausible_bound(solution: Solution, history: History, resolution: F64) -> F64 {
-  max(curve_noise_bound(solution, history), rounding_bound(solution, resolution))
-}
-
-// Returns the error that rounding alone could give the true curve. Rounding needn't average out, as
-// every reading can be off by half a step.
-fn rounding_bound(solution: Solution, resolution: F64) -> F64 {
-  F64(solution.reading_count) * resolution * resolution / 4.0
 }
 
 // A fit's weight falls along a bell curve, from 1 for the best to almost 0 for the least plausible.

@@ -1,6 +1,7 @@
 // What a run's readings showed as they arrived, which the bank's sums can't show afterward.
 
 import ./bank { Solution }
+import ./error_bounds { ErrorBounds }
 
 // Rounding can put the distance between two readings off by one step. This leaves a little more, so
 // that a single step of the sensor never counts as a slope.
@@ -26,15 +27,24 @@ pub type History {
 
 pub fn History.new() -> History { History {} }
 
-// The time and the value are measured from the first reading.
-pub fn History.add_reading(edit self, seconds: F64, value: F64, resolution: F64) {
+// Takes the latest reading's value, measured from the first. `before` is the solution without that
+// reading, and `after` is the one with it.
+pub fn History.add(edit self, before: Solution?, after: Solution, value: F64, resolution: F64) {
+  @track_speed(after.seconds, value, resolution)
+
+  // The sway comes before anything is ruled out, or a spike could do that by itself, and for good.
+  @track_sway(before, after)
+  bounds = ErrorBounds.of(after, @sway, resolution) else return
+  @rule_out(after, bounds)
+}
+
+fn History.track_speed(edit self, seconds: F64, value: F64, resolution: F64) {
   doubt = doubtful_steps * resolution
   @peak_speed = max(@peak_speed, (value.abs() - doubt) / seconds)
   @may_be_moving = 0.0 < @peak_speed <= (value.abs() + doubt) / seconds
 }
 
-// `before` is the solution without the latest reading, and `after` is the one with it.
-pub fn History.add_solution(edit self, before: Solution?, after: Solution) {
+fn History.track_sway(edit self, before: Solution?, after: Solution) {
   added_error = after.closest().error() - (before?.closest().error() else 0.0)
 
   // A curve can only bend toward a reading by leaving the ones before it, so early ones pull most.
@@ -42,12 +52,19 @@ pub fn History.add_solution(edit self, before: Solution?, after: Solution) {
   @sway = max(@sway, pull * added_error)
 }
 
-pub fn History.rule_out_slower_than(edit self, position: F64) {
-  @slow_limit = max(@slow_limit else position, position)
-}
+fn History.rule_out(edit self, solution: Solution, bounds: ErrorBounds) {
+  max_error = bounds.max_error()
+  if solution.straight_error() > max_error {
+    position = solution.slow_edge(max_error)
+    @slow_limit = max(@slow_limit else position, position)
+  }
 
-pub fn History.rule_out(edit self, shapes: RuledOut) {
-  if shapes.one_stage { @ruled_out.one_stage = true }
-  if shapes.drift { @ruled_out.drift = true }
-  if shapes.acceleration { @ruled_out.acceleration = true }
+  pairs = solution.pairs else return
+  if solution.best.error > max_error { @ruled_out.one_stage = true }
+  if pairs.drift.error() > max_error { @ruled_out.drift = true }
+
+  // No decay of one stage follows a straight or accelerating series more closely than a line does.
+  // So if one does, by more than noise or rounding explains, the series has slowed at some time.
+  lead = solution.line.error - solution.best.error
+  if lead > bounds.max_lead() { @ruled_out.acceleration = true }
 }

@@ -2,11 +2,10 @@
 
 import ./agreement { Agreement }
 import ./bank { Bank, Solution }
-import ./consensus {
-  Consensus, Estimate, may_have_one_stage, ruled_out, simplest_curve, slowest_plausible,
-}
+import ./consensus { Consensus, Estimate, may_have_one_stage, simplest_curve }
 import ./curve { Stage }
 import ./disturbance { Verdict, Watch }
+import ./error_bounds { ErrorBounds }
 import ./history { History }
 import ./noise { Noise }
 import ./pace { Pace }
@@ -91,7 +90,9 @@ pub fn Run.reassess(edit self, settings: Settings) {
 pub fn Run.stages(self, settings: Settings) -> List<Stage> {
   if @estimate is none { return [] }
   solution = @solution else panic("an estimate comes from a solution")
-  simplest_curve(solution, @history, settings.resolution).stages()
+  bounds = ErrorBounds.of(solution, @history.sway, settings.resolution)
+    else panic("an estimate takes enough readings")
+  simplest_curve(solution, @history, bounds).stages()
 }
 
 fn Run.consensus(self, settings: Settings) -> Consensus? {
@@ -132,7 +133,9 @@ pub spec fn Run.has_fits_inside_estimate(self, settings: Settings) -> Bool {
 }
 
 pub spec fn Run.needs_two_stages(self, settings: Settings) -> Bool {
-  @solution is some(solution) and not may_have_one_stage(solution, @history, settings.resolution)
+  @solution is some(solution)
+    and ErrorBounds.of(solution, @history.sway, settings.resolution) is some(bounds)
+    and not may_have_one_stage(solution, @history, bounds)
 }
 
 pub spec fn Run.is_curved_or_level(self, settings: Settings) -> Bool {
@@ -159,13 +162,7 @@ fn Run.fit_unless_off_curve(edit self, reading: Reading, settings: Settings) -> 
     if verdict is not :on_curve { return verdict }
   }
 
-  @history.add_reading(seconds, value, settings.resolution)
-  @history.add_solution(@solution, solution)
-  if slowest_plausible(solution, @history, settings.resolution) is some(position) {
-    @history.rule_out_slower_than(position)
-  }
-
-  @history.rule_out(ruled_out(solution, @history, settings.resolution))
+  @history.add(@solution, solution, value, settings.resolution)
   @bank = bank
   @solution = solution
   :on_curve
