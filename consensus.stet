@@ -3,8 +3,8 @@
 import ./bank { Solution }
 import ./curve { Curve, to_duration }
 import ./error_bounds { ErrorBounds, standard_errors }
-import ./fit { Fit, curve_parameters }
-import ./history { History }
+import ./evidence { Evidence }
+import ./fit { curve_parameters }
 import ./misfit
 
 // A line with a jump only has to beat every curve by this many to hold an answer back. That's
@@ -65,35 +65,21 @@ pub type Consensus {
   pub readonly is_only_a_jump: Bool,
 }
 
-// `origin` is the value of the bank's first reading. Returns none if there are too few readings to
-// tell one fit from another.
-pub fn Consensus.of(
-  solution: Solution,
-  history: History,
-  origin: F64,
-  resolution: F64,
-) -> Consensus? {
-  bounds = try ErrorBounds.of(solution, history.sway, resolution)
+// `origin` is the value of the bank's first reading.
+pub fn Consensus.of(evidence: Evidence, origin: F64) -> Consensus {
+  Evidence { solution, history, resolution, bounds } = evidence
   best = solution.best_curve()
   max_error = bounds.max_error()
-  max_straight_error = bounds.max_error(was_ruled_out: history.slow_limit is not none)
-  edge = solution.slow_edge(max_straight_error)
-  slow = min(history.slow_limit else edge, edge)
 
   // Two stages can follow an accelerating series so well that a straight line isn't plausible.
   may_be_accelerating = solution.pairs is not none and not history.ruled_out.acceleration
-  may_be_straight = solution.straight_error() <= max_straight_error or may_be_accelerating
+  may_be_straight = solution.straight_error() <= evidence.max_slow_error() or may_be_accelerating
 
   // While a straight line is plausible, the range already reaches as far as the slowest curve goes.
   allowance = if may_be_straight { 0.0 } else { misfit.allowance(solution, resolution) }
 
-  has_one_stage = may_have_one_stage(solution, history, bounds)
-  fits = if has_one_stage { solution.fits_within(max_error, slow) } else { List<Fit>() }
-  var candidates = fits.map(fit => Candidate.of(Curve { fit }, best, max_error, origin, allowance))
-  if solution.pairs is some(pairs) {
-    curves = pairs.curves_within(max_error)
-    candidates.append(curves.map(curve => Candidate.of(curve, best, max_error, origin, allowance)))
-  }
+  candidates = evidence.plausible_curves()
+    .map(curve => Candidate.of(curve, best, max_error, origin, allowance))
 
   // The noise is judged from the closest fit. A straight line that fits badly would overstate it,
   // and a series that has plainly moved could then pass for level.
@@ -105,12 +91,12 @@ pub fn Consensus.of(
   // It's one of the curves of one stage, and is judged among those.
   one_stage_freedom = F64(solution.reading_count - curve_parameters)
   max_jump_error = bounds.by_noise(solution.best, one_stage_freedom) + resolution * resolution
-  jumps_at_once = has_one_stage and solution.fastest().error <= max_jump_error
+  jumps_at_once = evidence.may_have_one_stage() and solution.fastest().error <= max_jump_error
   Consensus {
     candidates,
     may_be_straight,
     is_sloping: not is_level_with_noise and not is_level_with_rounding,
-    drift: plausible_drift(solution, history, origin, bounds),
+    drift: plausible_drift(evidence, origin),
     may_be_a_jump: not may_be_straight
       and (jumps_at_once or is_beaten_by_a_jump(solution, bounds, doubtful_standard_errors)),
     is_only_a_jump: not may_be_straight
@@ -125,10 +111,6 @@ fn is_beaten_by_a_jump(solution: Solution, bounds: ErrorBounds, errors: F64) -> 
   solution.best_curve().error() > bounds.or_rounding(by_noise)
 }
 
-pub fn may_have_one_stage(solution: Solution, history: History, bounds: ErrorBounds) -> Bool {
-  solution.pairs is none or solution.best.error <= bounds.max_error(history.ruled_out.one_stage)
-}
-
 // A first stage and then a steady drift, which the readings may show.
 data Drift {
   // Where it would take the readings in the slowest time constant from now.
@@ -138,12 +120,8 @@ data Drift {
 }
 
 // Returns the best drift if it's plausible, and its first stage alone isn't.
-fn plausible_drift(
-  solution: Solution,
-  history: History,
-  origin: F64,
-  bounds: ErrorBounds,
-) -> Drift? {
+fn plausible_drift(evidence: Evidence, origin: F64) -> Drift? {
+  Evidence { solution, history, bounds, .. } = evidence
   drift = try solution.pairs?.drift
   if drift.error() > bounds.max_error(history.ruled_out.drift) { return none }
 
@@ -160,15 +138,6 @@ fn plausible_drift(
   Drift {
     end: origin + drift.value_at(solution.seconds + solution.slowest().time_constant),
     is_plain: best.error() > max_error,
-  }
-}
-
-// Returns the best curve of one stage if that's plausible, and otherwise the best of two.
-pub fn simplest_curve(solution: Solution, history: History, bounds: ErrorBounds) -> Curve {
-  if may_have_one_stage(solution, history, bounds) {
-    Curve { fit: solution.best }
-  } else {
-    solution.best_curve()
   }
 }
 

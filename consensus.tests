@@ -1,12 +1,14 @@
 import random
 import ./bank { Bank }
+import ./history { History }
 
 // Takes a reading each second, and estimates with a tolerance of 0.1.
 fn estimate_of(values: [F64], resolution: F64 = 0.0) -> Estimate? {
   var bank = Bank.new(10m)
   for second in 1..values.size { bank.add(F64(second), values[second] - values[0]) }
-  consensus = try Consensus.of(bank.solve(), History.new(), values[0], resolution)
-  consensus.estimate(F64(values.size - 1), 0.1)
+  solution = bank.solve()
+  evidence = try Evidence.of(solution, History.new(), resolution)
+  Consensus.of(evidence, values[0]).estimate(F64(values.size - 1), 0.1)
 }
 
 fn warming(second: Int) -> F64 { 37.0 - 17.0 * (F64(-second) / 30.0).exp() }

@@ -2,10 +2,10 @@
 
 import ./agreement { Agreement }
 import ./bank { Bank, Solution }
-import ./consensus { Consensus, Estimate, may_have_one_stage, simplest_curve }
+import ./consensus { Consensus, Estimate }
 import ./curve { Stage }
 import ./disturbance { Verdict, Watch }
-import ./error_bounds { ErrorBounds }
+import ./evidence { Evidence }
 import ./history { History }
 import ./noise { Noise }
 import ./pace { Pace }
@@ -89,16 +89,18 @@ pub fn Run.reassess(edit self, settings: Settings) {
 
 pub fn Run.stages(self, settings: Settings) -> List<Stage> {
   if @estimate is none { return [] }
-  solution = @solution else panic("an estimate comes from a solution")
-  bounds = ErrorBounds.of(solution, @history.sway, settings.resolution)
-    else panic("an estimate takes enough readings")
-  simplest_curve(solution, @history, bounds).stages()
+  evidence = @evidence(settings) else panic("an estimate comes from evidence")
+  evidence.simplest_curve().stages()
+}
+
+fn Run.evidence(self, settings: Settings) -> Evidence? {
+  Evidence.of(try @solution, @history, settings.resolution)
 }
 
 fn Run.consensus(self, settings: Settings) -> Consensus? {
   // A stray may be the start of a disturbance, so nothing is predicted until the next reading.
   if @is_off_curve or @pace.is_unrelenting() { return none }
-  Consensus.of(try @solution, @history, @first.value, settings.resolution)
+  Consensus.of(try @evidence(settings), @first.value)
 }
 
 // Whether the estimate is the one that the fits give under these settings.
@@ -133,9 +135,7 @@ pub spec fn Run.has_fits_inside_estimate(self, settings: Settings) -> Bool {
 }
 
 pub spec fn Run.needs_two_stages(self, settings: Settings) -> Bool {
-  @solution is some(solution)
-    and ErrorBounds.of(solution, @history.sway, settings.resolution) is some(bounds)
-    and not may_have_one_stage(solution, @history, bounds)
+  @evidence(settings) is some(evidence) and not evidence.may_have_one_stage()
 }
 
 pub spec fn Run.is_curved_or_level(self, settings: Settings) -> Bool {
