@@ -7,7 +7,7 @@
 
 import ./curve { Curve }
 import ./fit { Fit, RunningFit, curve_parameters }
-import ./jump { Jumps }
+import ./jumping_line { Jumps }
 import ./pair { pair_parameters }
 import ./pair_bank { PairBank, PairSolution }
 import ./search { find_least }

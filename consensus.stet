@@ -2,14 +2,10 @@
 
 import ./bank { Solution }
 import ./curve { Curve, to_duration }
-import ./error_bounds { ErrorBounds, standard_errors }
+import ./error_bounds { standard_errors }
 import ./evidence { Evidence }
-import ./fit { curve_parameters }
+import ./jump { Jump }
 import ./misfit
-
-// A line with a jump only has to beat every curve by this many to hold an answer back. That's
-// undone if later readings favor a curve, so it takes less than a restart does.
-const doubtful_standard_errors = 2.0
 
 // A curve has settled after this many time constants, with under 1% of the way to go.
 const time_constants_to_settle = 5.0
@@ -57,12 +53,7 @@ pub type Consensus {
   may_be_straight: Bool,
   is_sloping: Bool,
   drift: Drift?,
-  // Whether what passes for a curve may be a jump, which says nothing about where the rest of the
-  // readings are heading.
-  may_be_a_jump: Bool,
-  // Whether it plainly is one, or all of the movement may have come between the first two readings.
-  // That's also how a glitch in the first one looks.
-  pub readonly is_only_a_jump: Bool,
+  pub readonly jump: Jump,
 }
 
 // `origin` is the value of the bank's first reading.
@@ -87,28 +78,15 @@ pub fn Consensus.of(evidence: Evidence, origin: F64) -> Consensus {
   is_level_with_noise = solution.level_error <= bounds.by_noise(closest, bounds.freedom)
   is_level_with_rounding = solution.level_error <= bounds.by_rounding and not history.may_be_moving
 
-  // A jump is a matter of single readings, so residuals that drift together don't widen its bound.
-  // It's one of the curves of one stage, and is judged among those.
-  one_stage_freedom = F64(solution.reading_count - curve_parameters)
-  max_jump_error = bounds.by_noise(solution.best, one_stage_freedom) + resolution * resolution
-  jumps_at_once = evidence.may_have_one_stage() and solution.fastest().error <= max_jump_error
   Consensus {
     candidates,
     may_be_straight,
     is_sloping: not is_level_with_noise and not is_level_with_rounding,
     drift: plausible_drift(evidence, origin),
-    may_be_a_jump: not may_be_straight
-      and (jumps_at_once or is_beaten_by_a_jump(solution, bounds, doubtful_standard_errors)),
-    is_only_a_jump: not may_be_straight
-      and (jumps_at_once or is_beaten_by_a_jump(solution, bounds, standard_errors)),
-  }
-}
 
-// Whether a straight line with a jump in it follows the readings more closely than any curve, by
-// this many standard errors, and by more than rounding explains.
-fn is_beaten_by_a_jump(solution: Solution, bounds: ErrorBounds, errors: F64) -> Bool {
-  by_noise = bounds.error_within(solution.jumping_line_error, errors, bounds.freedom)
-  solution.best_curve().error() > bounds.or_rounding(by_noise)
+    // Readings that may be straight don't pass for a curve, so there's no need to look for a jump.
+    jump: if may_be_straight { :unseen } else { Jump.of(evidence) },
+  }
 }
 
 // A first stage and then a steady drift, which the readings may show.
@@ -152,7 +130,7 @@ data Range { low: F64, high: F64 }
 
 // Returns none if no limit is visible, whatever the tolerance.
 fn Consensus.range(self) -> Range? {
-  if @may_be_a_jump or @drift?.is_plain == true or (@may_be_straight and @is_sloping) {
+  if @jump is not :unseen or @drift?.is_plain == true or (@may_be_straight and @is_sloping) {
     return none
   }
 
@@ -172,7 +150,10 @@ pub fn Consensus.estimate(self, seconds: F64, tolerance: F64) -> Estimate? {
   }
 
   claim if result is some(estimate) { @allows(estimate, tolerance) }
-  claim if not (@may_be_straight or @drift is not none or @may_be_a_jump) { result is not none }
+  claim if not (@may_be_straight or @drift is not none or @jump is not :unseen) {
+    result is not none
+  }
+
   claim if result is some(estimate) {
     identical(@width(), some(estimate.width()))
   } else {
@@ -202,7 +183,7 @@ pub spec fn Consensus.is_inside(self, estimate: Estimate) -> Bool {
 // Those that may be drifting only get one if they may have settled too, and the range holds the
 // drift's end and is still within the tolerance. Those that may be only a jump get none.
 pub spec fn Consensus.allows(self, estimate: Estimate, tolerance: F64) -> Bool {
-  not @may_be_a_jump
+  @jump is :unseen
     and (@drift is not some(drift)
       or not (drift.is_plain
         or drift.end < estimate.low

@@ -1,45 +1,48 @@
-// Fits a straight line that has one jump in it, to readings as they arrive.
-//
-// A jump shifts all of the readings before it, so their count and their means are enough to fit it.
+// Judges whether what passes for a curve is a jump, and when that calls for a restart. A jump says
+// nothing about where the rest of the readings are heading.
 
-import ./fit { RunningFit }
+import ./error_bounds { standard_errors }
+import ./evidence { Evidence }
+import ./fit { curve_parameters }
 
-// Each place that's tried for a jump has at least this many times the readings before it that the
-// last one had. So every early place is tried, and a million readings take about 120.
-const place_growth = 1.1
+// A line with a jump only has to beat every curve by this many to hold an answer back. That's
+// undone if later readings favor a curve, so it takes less than a restart does.
+const doubtful_standard_errors = 2.0
 
-// With readings in two tight bunches, a jump between them is a slope too. It's only tried if the
-// line leaves this share of it unexplained, since the rest would be lost to an F64's rounding.
-const least_difference = 1e-6
+// It can take this many readings to tell a fast curve from an early jump.
+const patience = 16
 
-// The readings before a place where a jump is tried.
-data Before { count: F64, mean_x: F64, mean_y: F64 }
+pub type Jump =
+  | unseen
+  // A straight line with a jump in it follows the readings more closely than any curve.
+  | possible
+  // It plainly does, or all of the movement may have come between the first two readings. That's
+  // also how a glitch in the first one looks.
+  | plain
 
-// A jump straight after the first reading isn't among these, since the fastest curve is one.
-pub type Jumps { places: List<Before> = [] }
-
-pub fn Jumps.new() -> Jumps { Jumps {} }
-
-// `line` doesn't have the latest reading yet.
-pub fn Jumps.add(edit self, line: RunningFit) {
-  if line.count >= place_growth * (@places.last()?.count else 1.0) {
-    @places.push(Before { count: line.count, mean_x: line.mean_x, mean_y: line.mean_y })
-  }
+pub fn Jump.of(evidence: Evidence) -> Jump {
+  if may_jump_at_once(evidence) or beats_every_curve(evidence, standard_errors) { return :plain }
+  if beats_every_curve(evidence, doubtful_standard_errors) { :possible } else { :unseen }
 }
 
-// Returns the least error that the line has, if it may jump at one place.
-pub fn Jumps.least_error(self, line: RunningFit) -> F64 {
-  line.solve().error - (@places.map(before => before.error_saved(line)).max() else 0.0)
+// A run that goes on looking like a jump starts again, to be rid of the readings before it.
+pub fn Jump.needs_restart(self, reading_count: Int) -> Bool {
+  self is :plain and reading_count >= patience
 }
 
-// These are sums of products about the means, in which j is 1 before the jump and 0 after it, and u
-// is the part of j that the line's x can't explain.
-fn Before.error_saved(self, line: RunningFit) -> F64 {
-  jj = @count * (1.0 - @count / line.count)
-  jx = @count * (@mean_x - line.mean_x)
-  jy = @count * (@mean_y - line.mean_y)
-  overlap = jx / line.about_means.xx
-  uu = jj - overlap * jx
-  uy = jy - overlap * line.about_means.xy
-  if uu > least_difference * jj { uy * uy / uu } else { 0.0 }
+// A jump straight after the first reading is the fastest curve of one stage, so it's judged among
+// those. It's a matter of single readings, so residuals that drift together don't widen its bound.
+fn may_jump_at_once(evidence: Evidence) -> Bool {
+  Evidence { solution, resolution, bounds, .. } = evidence
+  freedom = F64(solution.reading_count - curve_parameters)
+  max_error = bounds.by_noise(solution.best, freedom) + resolution * resolution
+  evidence.may_have_one_stage() and solution.fastest().error <= max_error
+}
+
+// Whether a straight line with a jump in it follows the readings more closely than any curve, by
+// this many standard errors, and by more than rounding explains.
+fn beats_every_curve(evidence: Evidence, errors: F64) -> Bool {
+  Evidence { solution, bounds, .. } = evidence
+  by_noise = bounds.error_within(solution.jumping_line_error, errors, bounds.freedom)
+  solution.best_curve().error() > bounds.or_rounding(by_noise)
 }

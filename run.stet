@@ -16,10 +16,6 @@ import ./settling { Settings }
 // restart over misses that its user wouldn't care about.
 const least_noise_share = 0.1
 
-// It can take this many readings to tell a fast curve from an early jump. A run that still looks
-// like a jump starts again, to be rid of the readings before it.
-const jump_patience = 16
-
 pub type Run {
   pub readonly first: Reading,
   pub readonly latest: Reading,
@@ -77,7 +73,7 @@ pub fn Run.add(edit self, reading: Reading, settings: Settings) -> Bool {
   width = consensus?.width() else F64.infinity()
   @agreement.add(width, settings.tolerance, settings.required_readings)
 
-  began_with_jump = consensus?.is_only_a_jump == true and @bank.reading_count >= jump_patience
+  began_with_jump = consensus?.jump.needs_restart(@bank.reading_count) == true
   verdict is not :disturbed and not began_with_jump
 }
 
