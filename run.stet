@@ -58,7 +58,7 @@ pub fn Run.add(edit self, reading: Reading, settings: Settings) -> Bool {
     @has_fits_inside_estimate(settings) and estimate.holds_its_value()
   }
 
-  claim if @estimate is not none { @is_curved_or_level(settings) }
+  claim if @estimate is not none { @has_allowed_estimate(settings) }
 
   verdict = @fit_unless_off_curve(reading, settings)
   @noise.add(reading)
@@ -134,7 +134,8 @@ pub spec fn Run.needs_two_stages(self, settings: Settings) -> Bool {
   @evidence(settings) is some(evidence) and not evidence.may_have_one_stage()
 }
 
-pub spec fn Run.is_curved_or_level(self, settings: Settings) -> Bool {
+// Whether there's an estimate, which no line, drift or jump forbids.
+pub spec fn Run.has_allowed_estimate(self, settings: Settings) -> Bool {
   @estimate is some(estimate)
     and @consensus(settings) is some(consensus)
     and consensus.allows(estimate, settings.tolerance)

@@ -40,8 +40,8 @@ pub type Estimate = consensus.Estimate
 pub type Stage = curve.Stage
 
 pub type Prediction =
-  // The series is straight or accelerating, or it's too early to tell that it isn't, or the latest
-  // reading was far off the curve.
+  // The series is straight or accelerating, or ends in a steady drift, or has only jumped, or it's
+  // too early to tell that it's none of those. Or the latest reading was far off the curve.
   | no_visible_limit
   // It's leveling off, but the fits haven't agreed for long enough.
   | tentative(Estimate)
@@ -131,7 +131,7 @@ pub fn Predictor.add(edit self, at: Duration, value: F64) -> Prediction fails Ba
   // While a straight line is plausible, only a series that passes for level has a limit. While a
   // drift is, only one that passes for settled has. One that may be only a jump has none.
   claim if succeeds and result is not :no_visible_limit {
-    @run is some(run) and run.is_curved_or_level(@settings)
+    @run is some(run) and run.has_allowed_estimate(@settings)
   }
 
   if not value.is_finite() { fail :not_finite }
@@ -195,7 +195,7 @@ pub fn Predictor.set_tolerance(edit self, tolerance: Tolerance) {
 
   // What's claimed of an estimate after a reading holds for the new tolerance.
   claim if @run is some(run) and run.estimate is some(estimate) {
-    run.is_curved_or_level(@settings)
+    run.has_allowed_estimate(@settings)
       and if estimate.has_range() {
         estimate.holds_its_value() and run.has_fits_inside_estimate(@settings)
       }
