@@ -9,6 +9,19 @@ const stray_miss = 5.0
 const forgiven_miss = 0.75
 const disturbed_sum = 12.0
 
+// Noise is taken to be at least this share of the tolerance, so that a very quiet sensor doesn't
+// restart over misses that its user wouldn't care about.
+const least_noise_share = 0.1
+
+// Returns the least standard deviation that the noise is taken to have.
+pub fn noise_floor(tolerance: F64, resolution: F64) -> F64 {
+  max(resolution, least_noise_share * tolerance)
+}
+
+// Returns the largest lasting miss that does no harm. A ready answer can be off by half of the
+// tolerance already, and rounding can leave a miss.
+pub fn harmless_miss(tolerance: F64, resolution: F64) -> F64 { max(tolerance / 2.0, resolution) }
+
 // Returns how far a reading lies above the curve, or below it if negative. `before` is the solution
 // without the reading, and `after` is the one with it. The geometric mean of the two residuals
 // allows for how loosely the earlier readings had pinned the curve down.

@@ -12,10 +12,6 @@ import ./pace { Pace }
 import ./reading { Reading }
 import ./settling { Settings }
 
-// Noise is taken to be at least this share of the tolerance, so that a very quiet sensor doesn't
-// restart over misses that its user wouldn't care about.
-const least_noise_share = 0.1
-
 pub type Run {
   pub readonly first: Reading,
   pub readonly latest: Reading,
@@ -36,8 +32,10 @@ pub fn Run.new(first: Reading, settings: Settings) -> Run {
   Run { first, latest: first, bank, noise: Noise.new(first) }
 }
 
-// The reading has to be later than the latest one. Returns false if the run has to start again.
-pub fn Run.add(edit self, reading: Reading, settings: Settings) -> Bool {
+pub type NextStep = carry_on | start_again
+
+// The reading has to be later than the latest one.
+pub fn Run.add(edit self, reading: Reading, settings: Settings) -> NextStep {
   claim identical(@first, old @first) and identical(@latest, reading)
   claim @agreement.streak
     == if @estimate is some(estimate) and estimate.width() <= settings.tolerance {
@@ -73,8 +71,39 @@ pub fn Run.add(edit self, reading: Reading, settings: Settings) -> Bool {
   width = consensus?.width() else F64.infinity()
   @agreement.add(width, settings.tolerance, settings.required_readings)
 
-  began_with_jump = consensus?.jump.needs_restart(@bank.reading_count) == true
-  verdict is not :disturbed and not began_with_jump
+  has_jumped = consensus?.jump.needs_restart(@bank.reading_count) == true
+  if verdict is :disturbed or has_jumped { :start_again } else { :carry_on }
+}
+
+// Tries the reading on a copy of the bank, and keeps the copy if the reading belongs to the curve.
+fn Run.fit_unless_off_curve(edit self, reading: Reading, settings: Settings) -> Verdict {
+  value = reading.value - @first.value
+  var bank = @bank
+  bank.add(reading.seconds_since(@first), value)
+  solution = bank.solve()
+
+  verdict = @judge(solution, value, settings)
+  if verdict is :on_curve { @keep(bank, solution, value, settings) }
+  verdict
+}
+
+// Has the watch judge a reading's miss. `after` is the solution with that reading, and `value` is
+// measured from the first. Until the noise is known, every reading is on the curve.
+fn Run.judge(edit self, after: Solution, value: F64, settings: Settings) -> Verdict {
+  before = @solution else return :on_curve
+  measured = @noise.deviation_around(before) else return :on_curve
+
+  deviation = max(measured, disturbance.noise_floor(settings.tolerance, settings.resolution))
+  miss = disturbance.miss(before, after, after.seconds, value)
+  harmless = disturbance.harmless_miss(settings.tolerance, settings.resolution)
+  @watch.judge(miss / deviation, harmless / deviation)
+}
+
+// Takes over the fits that have a new reading. The history compares them with the ones before.
+fn Run.keep(edit self, take bank: Bank, take solution: Solution, value: F64, settings: Settings) {
+  @history.add(@solution, solution, value, settings.resolution)
+  @bank = bank
+  @solution = solution
 }
 
 // Predicts again from the same fits, after the tolerance has changed.
@@ -139,28 +168,4 @@ pub spec fn Run.has_allowed_estimate(self, settings: Settings) -> Bool {
   @estimate is some(estimate)
     and @consensus(settings) is some(consensus)
     and consensus.allows(estimate, settings.tolerance)
-}
-
-// Tries the reading on a copy of the bank, and keeps the copy if the reading belongs to the curve.
-fn Run.fit_unless_off_curve(edit self, reading: Reading, settings: Settings) -> Verdict {
-  seconds = reading.seconds_since(@first)
-  value = reading.value - @first.value
-  var bank = @bank
-  bank.add(seconds, value)
-  solution = bank.solve()
-
-  if @solution is some(before) and @noise.deviation_around(before) is some(measured) {
-    deviation = max(measured, max(settings.resolution, least_noise_share * settings.tolerance))
-    miss = disturbance.miss(before, solution, seconds, value)
-
-    // A ready answer can be off by half of the tolerance already, and rounding can leave a miss.
-    harmless = max(settings.tolerance / 2.0, settings.resolution)
-    verdict = @watch.judge(miss / deviation, harmless / deviation)
-    if verdict is not :on_curve { return verdict }
-  }
-
-  @history.add(@solution, solution, value, settings.resolution)
-  @bank = bank
-  @solution = solution
-  :on_curve
 }

@@ -139,8 +139,8 @@ pub fn Predictor.add(edit self, at: Duration, value: F64) -> Prediction fails Ba
   if @run is some(run) and at <= run.latest.at { fail :out_of_order }
 
   reading = Reading { at, value }
-  continues = if edit @run is some(run) { run.add(reading, @settings) } else { false }
-  if not continues { @run = Run.new(reading, @settings) }
+  next = if edit @run is some(run) { run.add(reading, @settings) } else { :start_again }
+  if next is :start_again { @run = Run.new(reading, @settings) }
   @prediction()
 }
 
