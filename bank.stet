@@ -1,22 +1,14 @@
-// A bank of running fits, one for each of many approach speeds.
-//
-// The true speed always falls between two of the bank's, and with precise readings even the nearer
-// one would be confidently wrong. But a fit changes smoothly with its speed, so the fits in between
-// are interpolated. A position names any of them: 0 is the slowest, and each step of 1 is the next
-// running fit.
+// A bank of running fits, one for each of many approach speeds. Each speed has a position, as
+// position.stet explains.
 
 import ./curve { Curve }
 import ./fit { Fit, RunningFit, curve_parameters }
 import ./jumping_line { Jumps }
 import ./pair { pair_parameters }
 import ./pair_bank { PairBank, PairSolution }
+import ./position { Stencil, fits_per_halving, reach, time_constant_at }
 import ./search { find_least }
 import ./settling { Bounds }
-
-pub const fits_per_halving = 12
-
-// An interpolation uses this many running fits on each side, so the bank has spares at both ends.
-pub const reach = 5
 
 // Interpolation and rounding put a fit's error off by less than this share of the level error.
 const error_precision = 1e-10
@@ -52,14 +44,6 @@ pub fn Bank.new(slowest: Duration, second_stage: Bounds? = none) -> Bank {
   })
 
   Bank { fits, line: RunningFit.new(line_time_constant), second_stage, reading_count: 1 }
-}
-
-pub fn time_constant_at(slowest: F64, position: F64) -> F64 {
-  slowest * (-position / F64(fits_per_halving)).exp2()
-}
-
-pub fn position_of(slowest: F64, time_constant: F64) -> F64 {
-  F64(fits_per_halving) * (slowest / time_constant).log2()
 }
 
 pub fn Bank.add(edit self, seconds: F64, value: F64) {
@@ -215,15 +199,13 @@ fn find_edge(fits: [Fit], within: F64, beyond: F64, max_error: F64) -> F64 {
   inside
 }
 
-// Returns the fit at any position, from the polynomial through the running fits around it.
-fn interpolate(fits: [Fit], position: F64) -> Fit {
-  below = position.floor().to_int() else panic("a position is inside the bank")
-  offset = position - F64(below) + F64(reach - 1)
-
+// Returns the fit at any position, from the polynomial through the running fits around it. It's
+// inline so that a search only works out the fields that it compares.
+inline fn interpolate(fits: [Fit], position: F64) -> Fit {
+  stencil = Stencil.at(position)
   var start = 0.0, rise = 0.0, error = 0.0, roughness = 0.0, leverage = 0.0
-  for node in 0..2 * reach {
-    weight = lagrange_weight(node, offset)
-    fit = fits[below + 1 + node]
+  for node, weight in stencil.weights {
+    fit = fits[stencil.first + node]
     start += weight * fit.start
     rise += weight * fit.rise
     error += weight * fit.error
@@ -233,16 +215,4 @@ fn interpolate(fits: [Fit], position: F64) -> Fit {
 
   time_constant = time_constant_at(fits[reach].time_constant, position)
   Fit { time_constant, start, rise, error, roughness, leverage }
-}
-
-pub fn lagrange_weight(node: Int, offset: F64) -> F64 {
-  var numerator = 1.0, denominator = 1.0
-  for other in 0..2 * reach {
-    if other != node {
-      numerator *= offset - F64(other)
-      denominator *= F64(node - other)
-    }
-  }
-
-  numerator / denominator
 }

@@ -7,10 +7,10 @@
 // Readings pin down the speed of a large stage, so the plausible pairs lie in a thin valley where
 // that speed is fixed. Both speeds change along a row, so it crosses the valley of either stage.
 
-import ./bank { fits_per_halving, lagrange_weight, position_of, reach, time_constant_at }
 import ./curve { Curve }
 import ./fit { Fit, RunningFit }
 import ./pair { Change, PairFit, RunningPair }
+import ./position { Stencil, fits_per_halving, position_of, reach, time_constant_at, whole }
 import ./search { Cost, survey, survey_closely }
 import ./settling { Bounds }
 
@@ -61,8 +61,6 @@ pub fn PairBank.new(slowest: F64, bounds: Bounds, gap: F64, fit_count: Size) -> 
 // Returns how many fits it takes to interpolate as far as this position.
 fn size_to_reach(position: F64) -> Int { whole(position.ceil()) + 2 * reach + 1 }
 
-fn whole(position: F64) -> Int { position.to_int() else panic("a position is small") }
-
 // Returns where a pair's first stage is in the bank, given its row's index and its second stage's.
 // The bank's last fit is over before any second reading, so it stands for all that are faster.
 fn first_index(row: Int, second: Int, fit_count: Size) -> Int {
@@ -96,8 +94,14 @@ pub type PairSolution {
 
 type Grid { layout: Layout, rows: List<List<PairFit>> }
 
-// `solved` has the solution of each running fit.
-pub fn PairBank.solve(self, fits: [RunningFit], solved: [Fit], line: RunningFit) -> PairSolution {
+// `solved` has the solution of each running fit. Without `simd`, this isn't built with vector
+// instructions, and a reading takes about 1% longer.
+pub simd fn PairBank.solve(
+  self,
+  fits: [RunningFit],
+  solved: [Fit],
+  line: RunningFit,
+) -> PairSolution {
   rows = List.filled_by(@rows.size, row => {
     List.filled_by(@rows[row].size, column => {
       second = @layout.origin + column
@@ -171,7 +175,7 @@ fn Grid.cheapest(self, cost_of: readonly fn(PairFit) -> Cost) -> Found {
 // large second stage is only a few columns wide.
 fn Grid.cheapest_in_row(self, row: F64, to: F64, cost_of: readonly fn(PairFit) -> Cost) -> Found {
   stencil = Stencil.at(row)
-  fits = List.filled_by(size_to_reach(to), column => stencil.blend(index => @rows[index][column]))
+  fits = List.filled_by(size_to_reach(to), column => blend(stencil, index => @rows[index][column]))
   column = survey_closely(@layout.slow, to, at => cost_of(interpolate(fits, at)))
   Found { row, column, fit: interpolate(fits, column) }
 }
@@ -203,24 +207,15 @@ fn tenth_difference(value_at: fn(Int) -> F64) -> F64 {
 }
 
 fn interpolate(fits: [PairFit], position: F64) -> PairFit {
-  Stencil.at(position).blend(index => fits[index])
+  blend(Stencil.at(position), index => fits[index])
 }
 
-// The weight that each fit around a position has in the polynomial through them.
-type Stencil { first: Int, weights: [F64; 2 * reach] }
-
-fn Stencil.at(position: F64) -> Stencil {
-  below = whole(position.floor())
-  offset = position - F64(below) + F64(reach - 1)
-  var weights = [0.0; 2 * reach]
-  for node in 0..2 * reach { weights[node] = lagrange_weight(node, offset) }
-  Stencil { first: below + 1, weights }
-}
-
-fn Stencil.blend(self, fit_at: fn(Int) -> PairFit) -> PairFit {
+// This is apart from the bank's interpolation because a PairFit has other fields. One record for
+// both would make a Fit larger, which would slow the bank down.
+fn blend(stencil: Stencil, fit_at: fn(Int) -> PairFit) -> PairFit {
   var sum = PairFit {}
-  for node, weight in @weights {
-    fit = fit_at(@first + node)
+  for node, weight in stencil.weights {
+    fit = fit_at(stencil.first + node)
     sum.start += weight * fit.start
     sum.first_rise += weight * fit.first_rise
     sum.second_rise += weight * fit.second_rise
