@@ -10,6 +10,10 @@ import ./position { Stencil, fits_per_halving, reach, time_constant_at }
 import ./search { find_least }
 import ./settling { Bounds }
 
+// The speeds go on for this many halvings past a time constant of about a microsecond, so that the
+// fastest curve has had 15 time constants or more by then.
+const finishing_halvings = 5
+
 // Interpolation and rounding put a fit's error off by less than this share of the level error.
 const error_precision = 1e-10
 
@@ -39,7 +43,7 @@ pub fn Bank.new(slowest: Duration, second_stage: Bounds? = none) -> Bank {
   require slowest > 0s
 
   halvings = F64(slowest.micros()).log2().to_int() else panic("a Duration's logarithm is small")
-  fits = List.filled_by((halvings + 5) * fits_per_halving + 2 * reach, index => {
+  fits = List.filled_by((halvings + finishing_halvings) * fits_per_halving + 2 * reach, index => {
     RunningFit.new(time_constant_at(slowest.float_seconds(), F64(index - reach)))
   })
 
@@ -154,14 +158,14 @@ pub fn Solution.fits_within(self, max_error: F64, slow: F64) -> List<Fit> {
 
   // The extremes nearly always fall between two of the samples.
   extremes = [1.0, -1.0].map(sign => {
-    nearest = samples.find_min_by(fit => least_final_value(fit, sign, max_error))
+    nearest = samples.find_min_by(fit => by_final_value(fit, sign, max_error))
       else panic("there are samples")
 
     start = slow + spacing * F64(nearest)
     low = max(start - spacing, slow)
     high = min(start + spacing, fast)
     position = find_least(start, low, high, search_steps, at => {
-      least_final_value(interpolate(@fits, at), sign, max_error)
+      by_final_value(interpolate(@fits, at), sign, max_error)
     })
 
     interpolate(@fits, position)
@@ -170,10 +174,10 @@ pub fn Solution.fits_within(self, max_error: F64, slow: F64) -> List<Fit> {
   [@best] + (samples + extremes).filter(fit => fit.error <= max_error)
 }
 
-// Returns the least that `sign` times the final value can be, for a curve with this fit's speed.
-fn least_final_value(fit: Fit, sign: F64, max_error: F64) -> F64 {
-  if fit.error > max_error { return F64.infinity() }
-  sign * fit.final_value() - fit.margin(max_error)
+// The least of these costs is an end of the range. Unlike the pairs, the bank has samples inside
+// the bound to start from, so a fit that's outside needn't lead the search back.
+fn by_final_value(fit: Fit, sign: F64, max_error: F64) -> F64 {
+  if fit.error > max_error { F64.infinity() } else { fit.end().least(sign, max_error) }
 }
 
 fn without_spares(fits: [Fit]) -> [Fit] { fits[reach..fits.size - reach] }

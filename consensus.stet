@@ -40,7 +40,7 @@ fn Candidate.of(
   require not allowance < 0.0
 
   value = origin + curve.final_value()
-  margin = curve.fit.margin(max_error) + allowance
+  margin = curve.fit.end().margin(max_error) + allowance
   weight = likelihood(curve.error() - best.error(), max_error - best.error())
   Candidate { curve, value, low: value - margin, high: value + margin, weight }
 }

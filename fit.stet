@@ -18,8 +18,9 @@ pub data Fit {
 
 pub fn Fit.final_value(self) -> F64 { @start + @rise }
 
-// Returns how far the final value can move, at this speed, before the error passes the bound.
-pub fn Fit.margin(self, max_error: F64) -> F64 { ((max_error - @error) * @leverage).sqrt() }
+pub fn Fit.end(self) -> End {
+  End { value: @final_value(), error: @error, leverage: @leverage }
+}
 
 pub fn Fit.value_at(self, seconds: F64) -> F64 {
   @start + @rise * progress(seconds, @time_constant)
@@ -29,6 +30,15 @@ pub fn Fit.value_at(self, seconds: F64) -> F64 {
 pub fn Fit.seconds_left(self, seconds: F64, distance: F64) -> F64 {
   max(@time_constant * (@rise.abs() / distance).ln() - seconds, 0.0)
 }
+
+// A fit's final value, and how firmly the readings hold it there. That takes no time constant.
+pub data End { value: F64, error: F64, leverage: F64 }
+
+// Returns how far the final value can move, at the fit's speed, before the error passes the bound.
+pub fn End.margin(self, max_error: F64) -> F64 { ((max_error - @error) * @leverage).sqrt() }
+
+// Returns the least that `sign` times the final value can be, for a fit that's within the bound.
+pub fn End.least(self, sign: F64, max_error: F64) -> F64 { sign * @value - @margin(max_error) }
 
 // The share of its rise that a curve has made. expm1 keeps this precise early in a slow curve.
 pub fn progress(seconds: F64, time_constant: F64) -> F64 { -(-seconds / time_constant).expm1() }

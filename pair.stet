@@ -5,7 +5,7 @@
 // often look almost alike, and plain sums of products would lose their difference to rounding.
 
 import ./curve { Curve, Decay }
-import ./fit { Fit, Products, RunningFit, progress }
+import ./fit { End, Fit, Products, RunningFit, progress }
 
 // A pair has a start, and a rise and a speed for each stage.
 pub const pair_parameters = 5
@@ -102,6 +102,10 @@ pub fn RunningPair.solve(self, first: RunningFit, second: RunningFit, alone: Fit
     roughness: alone.roughness + rise * (rise * @step_uu - 2.0 * step_residual),
     leverage: alone.leverage + to_go * to_go * inverse,
   }
+}
+
+pub fn PairFit.end(self) -> End {
+  End { value: @start + @second_rise + @first_rise, error: @error, leverage: @leverage }
 }
 
 // Takes the time constants of the two stages.

@@ -147,9 +147,7 @@ fn by_error(fit: PairFit) -> Cost { (fit.error, 0.0) }
 // more, by their errors, which leads a search into a valley that's too thin to hit by chance.
 fn by_final_value(fit: PairFit, sign: F64, max_error: F64) -> Cost {
   if fit.error > max_error { return (fit.error - max_error, 0.0) }
-
-  curve = fit.curve(0.0, 0.0)
-  (0.0, sign * curve.final_value() - curve.fit.margin(max_error))
+  (0.0, fit.end().least(sign, max_error))
 }
 
 // A pair, and where it is.

@@ -66,7 +66,8 @@ test "wherever the second stage is within the bounds, the true curve isn't overl
     curves = solution.pairs?.curves_within(max_error) else panic("it has bounds")
     for direction in [1.0, -1.0] {
       expect curves.any(curve => {
-        direction * (first_rise + second_rise - curve.final_value()) <= curve.fit.margin(max_error)
+        direction * (first_rise + second_rise - curve.final_value())
+          <= curve.fit.end().margin(max_error)
       })
     }
   }

@@ -15,6 +15,10 @@ const dips_searched = 2
 // After those, this many steps find a floor more precisely than the costs are known.
 const floor_steps = 24
 
+// Each probe goes this share of the way into the wider side. It's 2 minus the golden ratio, which
+// keeps the two sides in the same proportion at every step.
+const golden_share = 0.382
+
 // Returns the position from `from` to `to` with the least cost, by a golden-section search.
 pub fn find_least<C: Ordered + Plain>(
   start: F64,
@@ -26,7 +30,7 @@ pub fn find_least<C: Ordered + Plain>(
   var low = from, high = to
   var best = start, least_cost = cost_at(start)
   for _ in 0..steps {
-    probe = best + 0.382 * if high - best > best - low { high - best } else { low - best }
+    probe = best + golden_share * if high - best > best - low { high - best } else { low - best }
     cost = cost_at(probe)
     if cost < least_cost {
       if probe > best { low = best } else { high = best }
